@@ -1,0 +1,9 @@
+// These tests run the real main on a simulated machine.
+import server/scenarios { run_command }
+
+test "pictures prints the catalog" with scenarios {
+  scenarios.run(main, autostart: false, () => {
+    expect run_command("pictures").stdout == pictures.catalog()
+    expect run_command("--help").stdout.contains("usage")
+  })
+}
