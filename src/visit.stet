@@ -1,0 +1,189 @@
+// A visit as the staff wrote it, and how its file is read.
+import system
+import unicode
+import ./pictures { Picture }
+
+// A step or a break. `needs` has the names of the steps that it depends on.
+pub data Stop { name: Text, picture: Picture, words: Text, needs: List<Text> }
+
+// A pause is what staff call a break. A choice has a path for each of its options, and whatever
+// follows it follows them all, so there's no way to write one that doesn't rejoin.
+pub type Part = step(Stop) | pause(Stop) | choice(List<List<Part>>)
+
+pub data Visit { title: Text, path: List<Part>, skips: List<Text> }
+
+pub type Problem =
+  | unknown_keyword(Text)
+  | unexpected_words(Text)
+  | missing_words
+  | second_title
+  | bad_name(Text)
+  | repeated_name(Text)
+  | bad_detail(Text)
+  | unknown_picture(Text)
+  | unknown_step(Text)
+  | outside_choice(Text)
+  | unended_choice
+  | single_option
+  | option_without_step
+  | too_deep
+
+pub data Mistake { line_number: Int, problem: Problem }
+
+pub Mistake is Shown {
+  fn text(self) -> LogLine {
+    message = match @problem {
+      :unknown_keyword(word) =>
+        "a line begins with title, step, break, choice, or, end or skip, and not \"{word}\""
+      :unexpected_words(keyword) => "\"{keyword}\" goes on a line by itself"
+      :missing_words => "some words are missing, as in \"step cape: I put on the cape\""
+      :second_title => "the visit already has a title"
+      :bad_name(name) => "a name is one word of letters, digits, - and _, and not \"{name}\""
+      :repeated_name(name) => "the name \"{name}\" is already taken"
+      :bad_detail(detail) =>
+        "expected one \"picture NAME\" or \"needs NAME...\" after the comma, and not \"{detail}\""
+      :unknown_picture(name) => "no picture is called \"{name}\", so pick one with \", picture NAME\" (the pictures command shows them all)"
+      :unknown_step(name) => "this needs \"{name}\", but no step has that name"
+      :outside_choice(keyword) => "\"{keyword}\" isn't inside a choice"
+      :unended_choice => "this choice has no \"end\""
+      :single_option => "this choice needs a second option, after an \"or\""
+      :option_without_step => "the option that ends here has no step"
+      :too_deep => "choices can't be nested more than {max_nesting} deep"
+    }
+
+    "line {@line_number}: {system.unquoted_line(message)}"
+  }
+}
+
+// Much of the program recurses on choices, so this keeps a file from overflowing the stack.
+const max_nesting = 100
+
+const default_title = "My haircut"
+
+// Reads a visit's file, in the format that README.md describes.
+pub fn parse(text: Str) -> Visit {
+  var reader = Reader {}
+  for index, line in text.trim_prefix("\u{feff}").lines() {
+    reader.read_line(index + 1, line) catch problem {
+      fail Mistake { line_number: index + 1, problem }
+    }
+  }
+
+  reader.finish()
+}
+
+// Names are compared, and kept, in this form.
+pub fn name_key(name: Str) -> Text { unicode.name_key(name) }
+
+// A choice whose "end" hasn't been read. `before` is the path that leads up to it.
+type OpenChoice { line_number: Int, before: List<Part>, options: List<List<Part>> = [] }
+
+// A step may need a later one, so these are only looked up at the end of the file.
+type Need { line_number: Int, name: Text }
+
+type Reader {
+  title: Text? = none,
+  skips: List<Text> = [],
+  names: Set<Text> = Set(),
+  step_names: Set<Text> = Set(),
+  needs: List<Need> = [],
+  // This is the latest option of the innermost open choice, if there is one.
+  path: List<Part> = [],
+  open: List<OpenChoice> = [],
+}
+
+fn Reader.read_line(edit self, line_number: Int, line: Str) {
+  words = unicode.words(line)
+  [first, ..] = words else return
+  if first.starts_with("#") { return }
+
+  keyword = first.lower_ascii()
+  rest = words[1..].join(" ")
+  match keyword {
+    "choice" | "or" | "end" if not rest.is_empty() => fail Problem.unexpected_words(keyword)
+    "title" | "skip" | "step" | "break" if rest.is_empty() => fail Problem.missing_words
+    "title" if @title is not none => fail Problem.second_title
+    "title" => @title = rest
+    "skip" => @skips.append(unicode.words(rest.replace(",", " ")).map(name => name_key(name)))
+    "step" => {
+      stop = @read_stop(line_number, rest, usual_picture: none)
+      @step_names.add(stop.name)
+      @path.push(:step(stop))
+    }
+    "break" => {
+      stop = @read_stop(line_number, rest, usual_picture: :pause)
+      @path.push(:pause(stop))
+    }
+    "choice" => @begin_choice(line_number)
+    "or" => @end_option(keyword)
+    "end" => @end_choice()
+    else => fail Problem.unknown_keyword(first)
+  }
+}
+
+// Reads text such as "dry, picture towel, needs wash: We pat my hair dry". A stop that names no
+// picture gets the one with its own name, or else the usual one.
+fn Reader.read_stop(edit self, line_number: Int, text: Str, usual_picture: Picture?) -> Stop {
+  (heading, some(words)) = text.cut(':') else fail Problem.missing_words
+  if words.is_blank() { fail Problem.missing_words }
+
+  fields = heading.split(',').map(field => name_key(field))
+  name = fields[0]
+  if not is_name(name) { fail Problem.bad_name(name) }
+  if not @names.add(name) { fail Problem.repeated_name(name) }
+
+  var chosen: Picture? = none, needs = List<Text>()
+  for detail in fields[1..] {
+    detail_words = unicode.words(detail)
+    match detail_words {
+      ["picture", wanted] if chosen is none => {
+        chosen = Picture.from_name(wanted) else fail Problem.unknown_picture(wanted)
+      }
+      ["needs", _, ..] => for needed in detail_words[1..] {
+        needs.push(needed)
+        @needs.push(Need { line_number, name: needed })
+      }
+      else => fail Problem.bad_detail(detail)
+    }
+  }
+
+  picture =
+    chosen else Picture.from_name(name) else usual_picture else fail Problem.unknown_picture(name)
+  Stop { name, picture, words: words.trim(), needs }
+}
+
+fn is_name(text: Str) -> Bool {
+  not text.is_empty()
+    and text.chars.all(c => unicode.is_letter(c) or c.is_digit() or c is '-' | '_')
+}
+
+fn Reader.begin_choice(edit self, line_number: Int) {
+  if @open.size == max_nesting { fail Problem.too_deep }
+  @open.push(OpenChoice { line_number, before: replace(edit @path, []) })
+}
+
+fn Reader.end_option(edit self, keyword: Str) {
+  if @open.is_empty() { fail Problem.outside_choice(keyword) }
+  if @path.all(part => part is :pause(_)) { fail Problem.option_without_step }
+  @open[@open.size - 1].options.push(replace(edit @path, []))
+}
+
+fn Reader.end_choice(edit self) {
+  @end_option("end")
+  OpenChoice { before, options, .. } = @open.pop() else panic("an option has just ended")
+  if options.size < 2 { fail Problem.single_option }
+  @path = before
+  @path.push(:choice(options))
+}
+
+fn Reader.finish(take self) -> Visit {
+  if @open.last() is some(choice) {
+    fail Mistake { line_number: choice.line_number, problem: :unended_choice }
+  }
+
+  if @needs.first_where(need => not @step_names.has(need.name)) is some(need) {
+    fail Mistake { line_number: need.line_number, problem: :unknown_step(need.name) }
+  }
+
+  Visit { title: @title else default_title, path: @path, skips: @skips }
+}

@@ -1,0 +1,87 @@
+const example = """
+  # Sam comes on Tuesdays.
+  title Sam's haircut
+
+  step Cape: I put on the cape
+  choice
+    step scissors: Snip: snip
+  or
+    step ears, picture headphones, needs clippers: I wear ear defenders
+    step clippers, needs cape ears: Buzz
+    break wiggle: I can wiggle
+  end
+  break drink, needs cape: I can have a drink
+  skip Dryer, gel
+  skip wash
+  """
+
+fn stop(name: Str, picture: Picture, words: Str, needs: [Text] = []) -> Stop {
+  Stop { name, picture, words, needs }
+}
+
+test "a file is read into a path" {
+  expect parse(example) == Visit {
+    title: "Sam's haircut",
+    path: [
+      :step(stop("cape", :cape, "I put on the cape")),
+      :choice([
+        [:step(stop("scissors", :scissors, "Snip: snip"))],
+        [
+          :step(stop("ears", :headphones, "I wear ear defenders", ["clippers"])),
+          :step(stop("clippers", :clippers, "Buzz", ["cape", "ears"])),
+          :pause(stop("wiggle", :pause, "I can wiggle")),
+        ],
+      ]),
+      :pause(stop("drink", :drink, "I can have a drink", ["cape"])),
+    ],
+    skips: ["dryer", "gel", "wash"],
+  }
+}
+
+test "a file from a Windows editor reads the same" {
+  expect parse("\u{feff}" + example.replace("\n", "\r\n").replace("  ", "\t")) == parse(example)
+}
+
+test "a choice may hold another" {
+  text = "choice\nchoice\nstep toy: a\nor\nstep book: b\nend\nor\nstep no: c\nend"
+  inner = Part.choice([[:step(stop("toy", :toy, "a"))], [:step(stop("book", :book, "b"))]])
+  expect parse(text).path == [:choice([[inner], [:step(stop("no", :no, "c"))]])]
+}
+
+fn expect_mistake(text: Str, line_number: Int, problem: Problem) {
+  _ = parse(text) catch mistake {
+    expect mistake == Mistake { line_number, problem }
+    return
+  }
+
+  expect false
+}
+
+test "a mistake is reported with its line" {
+  expect_mistake("\nskp wash", 2, :unknown_keyword("skp"))
+  expect_mistake("choice Scissors or clippers?", 1, :unexpected_words("choice"))
+  expect_mistake(each("step cape", "step cape: ", "break", "title", "skip"), 1, :missing_words)
+  expect_mistake("title a\ntitle b", 2, :second_title)
+  expect_mistake("step my cape: a", 1, :bad_name("my cape"))
+  expect_mistake("step : a", 1, :bad_name(""))
+  expect_mistake("step cape: a\nbreak CAPE: b", 2, :repeated_name("cape"))
+  expect_mistake("step cape, needs: a", 1, :bad_detail("needs"))
+  expect_mistake("step cape, needs wash, comb: a", 1, :bad_detail("comb"))
+  expect_mistake("step a, picture toy, picture ball: a", 1, :bad_detail("picture ball"))
+  expect_mistake("step razor: a", 1, :unknown_picture("razor"))
+  expect_mistake("break toy, picture razor: a", 1, :unknown_picture("razor"))
+  expect_mistake("step towel, needs wsh: a\nstep wash: b", 1, :unknown_step("wsh"))
+  expect_mistake("break drink: a\nstep towel, needs drink: b", 2, :unknown_step("drink"))
+  expect_mistake("step cape: a\nor", 2, :outside_choice("or"))
+  expect_mistake("step cape: a\nend", 2, :outside_choice("end"))
+  expect_mistake("choice\nstep toy: a\nor\nstep book: b", 1, :unended_choice)
+  expect_mistake("choice\nstep toy: a\nend", 3, :single_option)
+  expect_mistake("choice\nstep toy: a\nor\nbreak book: b\nend", 5, :option_without_step)
+  expect_mistake("choice\n".repeat(101), 101, :too_deep)
+}
+
+test "a damaged file is read or refused, and never crashes" (at: u16, length: u8, put: Text) {
+  start = Int(at) % example.size
+  damaged = "{example[..start]}{put}{example[min(start + Int(length) % 12, example.size)..]}"
+  _ = parse(damaged) catch mistake { expect 1 <= mistake.line_number <= damaged.lines().size }
+}
