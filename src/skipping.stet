@@ -1,0 +1,282 @@
+// Takes what a child skips out of a path, and joins up what's left.
+import system
+import ./visit { Part, Stop }
+
+// `path` is all that the rest of the program gets, so it can't draw what was left out.
+pub data Plan { path: List<Part>, skipped: Set<Text> }
+
+pub type Refusal = unknown_skip(Text) | no_steps
+
+pub Refusal is Shown {
+  fn text(self) -> LogLine {
+    system.unquoted_line(match self {
+      :unknown_skip(name) =>
+        "can't skip \"{name}\", since nothing in the visit has that name or picture"
+      :no_steps => "there are no steps to show"
+    })
+  }
+}
+
+// Returns the path without the stops that `skips` names, or any that depend on those.
+pub fn plan(path: [Part], skips: [Text]) -> Plan {
+  // Nothing that the child asked to skip is shown, and nor is anything that needs a missing step.
+  claim if succeeds {
+    every stop in stops_in(result.path) {
+      not is_asked(stop, skips) and every need in stop.needs { not result.skipped.has(need) }
+    }
+  }
+
+  // Every other step is kept, in order, and no more are skipped than have to be.
+  claim if succeeds {
+    steps_in(result.path) == steps_in(path).filter(step => not result.skipped.has(step.name))
+  }
+
+  claim if succeeds { is_least_closed(result.skipped, stops_in(path), skips) }
+
+  stops = list_stops(path)
+
+  // A misspelled skip would otherwise leave in the very thing that the child dreads.
+  for name in skips {
+    if not stops.any(stop => stop.name == name or stop.picture.name == name) {
+      fail Refusal.unknown_skip(name)
+    }
+  }
+
+  skipped = find_skipped(stops, skips)
+  kept = without(path, skipped)
+  if not has_step(kept) { fail Refusal.no_steps }
+  Plan { path: kept, skipped }
+}
+
+// Returns a line for each stop that the plan leaves out, which says why.
+pub fn explain(path: [Part], skips: [Text], made: Plan) -> List<Text> {
+  shown = Set.of(list_stops(made.path).map(stop => stop.name))
+  list_stops(path).filter(stop => not shown.has(stop.name)).map(stop => {
+    missing = stop.needs.filter(need => made.skipped.has(need))
+    reason = if skips.has(stop.name) {
+      "is skipped"
+    } else if skips.has(stop.picture.name) {
+      "shows the skipped picture {stop.picture.name}"
+    } else if not missing.is_empty() {
+      "needs {missing.join(" and ")}"
+    } else {
+      "is in an option that has no step left"
+    }
+
+    "Left out {stop.name}, which {reason}."
+  })
+}
+
+fn find_skipped(stops: [Stop], skips: [Text]) -> Set<Text> {
+  claim is_least_closed(result, stops, skips)
+
+  dependents = find_dependents(stops)
+  var skipped = Set<Text>(), pending = List<Text>()
+  for at, stop in stops {
+    invariant every name: Text { skipped.has(name) == pending.has(name) }
+    invariant every done in stops[..at] {
+      if is_asked(done, skips) { skipped.has(done.name) }
+    }
+
+    invariant is_forced(skipped, stops, skips)
+
+    if skips.has(stop.name) or skips.has(stop.picture.name) {
+      skipped.add(stop.name)
+      pending.push(stop.name)
+    }
+  }
+
+  while pending.pop() is some(name) {
+    invariant every waiting in pending { skipped.has(waiting) }
+    invariant every stop in stops {
+      if is_asked(stop, skips) { skipped.has(stop.name) }
+    }
+
+    invariant every stop in stops {
+      every need in stop.needs {
+        if skipped.has(need) { skipped.has(stop.name) or pending.has(need) }
+      }
+    }
+
+    invariant is_forced(skipped, stops, skips)
+
+    names = dependents.get(name) else continue
+    for dependent in names {
+      invariant skipped.has(name)
+      invariant every waiting in pending { skipped.has(waiting) }
+      invariant every stop in stops {
+        if is_asked(stop, skips) { skipped.has(stop.name) }
+      }
+
+      invariant every stop in stops {
+        every need in stop.needs {
+          if skipped.has(need) {
+            skipped.has(stop.name) or pending.has(need) or (need == name and _rest.has(stop.name))
+          }
+        }
+      }
+
+      invariant is_forced(skipped, stops, skips)
+
+      if skipped.add(dependent) { pending.push(dependent) }
+    }
+  }
+
+  skipped
+}
+
+// Returns, for each step that's needed, the names of the stops that need it.
+fn find_dependents(stops: [Stop]) -> Map<Text, Set<Text>> {
+  claim every need: Text, name: Text {
+    links(result, need, name) == any stop in stops { stop.name == name and stop.needs.has(need) }
+  }
+
+  var dependents = Map<Text, Set<Text>>()
+  for at, stop in stops {
+    invariant every need: Text, name: Text {
+      links(dependents, need, name)
+        == any done in stops[..at] { done.name == name and done.needs.has(need) }
+    }
+
+    for index, needed in stop.needs {
+      invariant every need: Text, name: Text {
+        links(dependents, need, name)
+          == ((any done in stops[..at] { done.name == name and done.needs.has(need) })
+            or (stop.name == name and stop.needs[..index].has(need)))
+      }
+
+      dependents.get_or_insert(needed, Set()).add(stop.name)
+    }
+  }
+
+  dependents
+}
+
+fn without(path: [Part], skipped: Set<Text>) -> List<Part> {
+  claim is_pruned(result, path, skipped)
+
+  var kept = List<Part>()
+  for at, part in path {
+    invariant is_pruned(kept, path[..at], skipped)
+
+    more: List<Part> = match part {
+      :step(stop) | :pause(stop) => if skipped.has(stop.name) { [] } else { [part] }
+      :choice(options) => choice_without(options, skipped)
+    }
+
+    proof pruned_joins(kept, path[..at], more, [part], skipped)
+    prove path[..at + 1] == path[..at] + [part]
+    kept.append(more)
+  }
+
+  kept
+}
+
+// An option with no step left is dropped, along with its breaks. If that leaves just one option,
+// there's nothing to choose, so it becomes part of the path.
+fn choice_without(options: [List<Part>], skipped: Set<Text>) -> List<Part> {
+  claim steps_in(result) == all_steps(options).filter(step => not skipped.has(step.name))
+  claim every stop in stops_in(result) {
+    all_stops(options).has(stop) and not skipped.has(stop.name)
+  }
+
+  var left = List<List<Part>>()
+  for at, option in options {
+    invariant all_steps(left) == all_steps(options[..at]).filter(step => not skipped.has(step.name))
+    invariant every stop in all_stops(left) {
+      all_stops(options[..at]).has(stop) and not skipped.has(stop.name)
+    }
+
+    kept = without(option, skipped)
+    if has_step(kept) { left.push(kept) }
+  }
+
+  match left {
+    [] => []
+    [only] => only
+    else => [:choice(left)]
+  }
+}
+
+// Every option has a step, so a choice counts as one.
+fn has_step(path: [Part]) -> Bool {
+  claim result or steps_in(path).is_empty()
+
+  path.any(part => part is not :pause(_))
+}
+
+fn list_stops(path: [Part]) -> List<Stop> {
+  claim result == stops_in(path)
+
+  path.flat_map(part => match part {
+    :step(stop) | :pause(stop) => [stop]
+    :choice(options) => options.flat_map(option => list_stops(option))
+  })
+}
+
+// The rest of this file is the terms that the claims use.
+
+spec fn is_asked(stop: Stop, skips: [Text]) -> Bool {
+  any name in skips { name == stop.name or name == stop.picture.name }
+}
+
+// Says whether `names` has each stop that was asked for, and each stop that needs one of `names`.
+spec fn is_closed(names: Set<Text>, stops: [Stop], skips: [Text]) -> Bool {
+  every stop in stops {
+    if is_asked(stop, skips) or stop.needs.any(need => names.has(need)) { names.has(stop.name) }
+  }
+}
+
+// Says whether every closed set has all of `names`.
+spec fn is_forced(names: Set<Text>, stops: [Stop], skips: [Text]) -> Bool {
+  every other: Set<Text> {
+    if is_closed(other, stops, skips) {
+      every name in names { other.has(name) }
+    }
+  }
+}
+
+spec fn is_least_closed(names: Set<Text>, stops: [Stop], skips: [Text]) -> Bool {
+  is_closed(names, stops, skips) and is_forced(names, stops, skips)
+}
+
+spec fn stops_in(path: [Part]) -> List<Stop> { path.flat_map(part => stops_of(part)) }
+
+spec fn all_stops(options: [List<Part>]) -> List<Stop> {
+  options.flat_map(option => stops_in(option))
+}
+
+spec fn stops_of(part: Part) -> List<Stop> {
+  match part {
+    :step(stop) | :pause(stop) => [stop]
+    :choice(options) => all_stops(options)
+  }
+}
+
+spec fn steps_in(path: [Part]) -> List<Stop> { path.flat_map(part => steps_of(part)) }
+
+spec fn all_steps(options: [List<Part>]) -> List<Stop> {
+  options.flat_map(option => steps_in(option))
+}
+
+spec fn steps_of(part: Part) -> List<Stop> {
+  match part {
+    :step(stop) => [stop]
+    :pause(_) => []
+    :choice(options) => all_steps(options)
+  }
+}
+
+spec fn links(dependents: Map<Text, Set<Text>>, need: Text, name: Text) -> Bool {
+  dependents.get(need) is some(names) and names.has(name)
+}
+
+spec fn is_pruned(kept: [Part], path: [Part], skipped: Set<Text>) -> Bool {
+  steps_in(kept) == steps_in(path).filter(step => not skipped.has(step.name))
+    and every stop in stops_in(kept) { stops_in(path).has(stop) and not skipped.has(stop.name) }
+}
+
+proof fn pruned_joins(kept: [Part], path: [Part], more: [Part], rest: [Part], skipped: Set<Text>) {
+  require is_pruned(kept, path, skipped), is_pruned(more, rest, skipped)
+  claim is_pruned(kept + more, path + rest, skipped)
+}
