@@ -1,0 +1,68 @@
+// What's on a page, and where. x runs to the right and y runs down, in units that the paper's size
+// then scales.
+import ./lettering
+import ./visit { Stop }
+
+pub data Point { x: Int, y: Int }
+
+// The points are in the order that they're walked. A side road is half of a break's loop.
+pub data Road { points: List<Point>, is_side: Bool = false }
+
+// A step's footer holds its check box. A break may be taken or not, so it has none.
+pub table CardKind | width: Int | picture_size: Int | font_size: Int | min_lines: Int
+    | footer: Int {
+  step  | 180 | 108 | 21 | 3 | 52
+  pause | 152 | 84  | 19 | 2 | 10
+}
+
+pub fn CardKind.line_height(self) -> Int { @font_size + 3 }
+
+// This is how far down a card its words begin.
+pub fn CardKind.words_top(self) -> Int { card_padding + @picture_size + 6 }
+
+pub const card_padding = 10
+
+// `at` is the middle of the card's top edge, so a card keeps its place when a row is mirrored.
+pub data Card { at: Point, kind: CardKind, stop: Stop, lines: List<Text> }
+
+pub fn Card.new(kind: CardKind, stop: Stop) -> Card {
+  lines = lettering.wrap(stop.words, kind.font_size, kind.width - 2 * card_padding)
+  Card { at: Point { x: 0, y: 0 }, kind, stop, lines }
+}
+
+// A card grows to hold its words.
+pub fn Card.height(self) -> Int {
+  @kind.words_top() + max(@lines.size, @kind.min_lines) * @kind.line_height() + @kind.footer
+}
+
+// A sign is round, and roads meet it at its sides.
+pub type Sign = start | finish | from_page(Int) | to_page(Int) | choose
+
+pub const sign_radius = 46
+
+// `at` is the mark's center.
+pub data Mark { at: Point, kind: MarkKind }
+pub type MarkKind = sign(Sign) | between_options | break_point
+
+pub data Drawing { roads: List<Road> = [], cards: List<Card> = [], marks: List<Mark> = [] }
+
+pub table Heading | sign: Int {
+  right           | 1
+  left            | -1
+}
+
+// Adds another drawing, with its own origin at `origin`. If it heads left, it's mirrored.
+pub fn Drawing.add(edit self, other: Drawing, origin: Point, heading: Heading = :right) {
+  for road in other.roads {
+    @roads.push(Road { ..road, points: road.points.map(point => point.placed(origin, heading)) })
+  }
+
+  @cards.append(other.cards.map(card => Card { ..card, at: card.at.placed(origin, heading) }))
+  @marks.append(other.marks.map(mark => Mark { ..mark, at: mark.at.placed(origin, heading) }))
+}
+
+pub fn Point.placed(self, origin: Point, heading: Heading) -> Point {
+  Point { x: origin.x + heading.sign * @x, y: origin.y + @y }
+}
+
+pub fn point(x: Int, y: Int) -> Point { Point { x, y } }
