@@ -12,10 +12,10 @@ pub const min_gap = 50
 
 const step_above = 124  // The road meets every step's card this far below its top.
 
-const loop_width = 220
+const loop_width = 240
 const loop_inset = 10  // This keeps the width of the loop's road inside its box.
-const loop_rise = 60   // The loop has spread to its full width at this height.
-const loop_card_rise = 72
+const loop_rise = 76   // The loop has spread to its full width at this height.
+const loop_card_rise = 92
 
 const lane_gap = 56   // The word "or" goes here.
 const lane_lead = 23  // A lane runs level for at least this far at each end.

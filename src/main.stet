@@ -1,23 +1,71 @@
 // The command line. This is the only module that prints.
 import cli
 import io
+import system
+import ./pages { Across, Paper }
 import ./pictures
+import ./skipping
+import ./svg
+import ./visit
 
 // Lays out a child's salon visit as a winding picture path.
 data Options { command: Command }
 
 type Command =
-  | pictures  // print an SVG page of the built-in pictures and their names
+  | draw(visit: cli.File, Draw)  // save a visit's pages as SVG files
+  | pictures                     // print an SVG page of the built-in pictures and their names
+
+data Draw {
+  out: cli.File,       // the folder for page-1.svg, page-2.svg and so on
+  skips: List<Text>,   // leave out this step or picture too, and all that needs it
+  title: Text?,        // use this title in place of the file's
+  paper: Paper = :a3,  // the size of a page
+  across: Across = 4,  // how many steps fit in a row
+}
 
 Options is cli.Cli { command as "COMMAND" }
 
+Draw is cli.Cli {
+  out as "-o --out FOLDER", skips as "--skip NAME", paper as "--paper"
+}
+
+const name = "haircut-path"
+
 fn main() -> u8 {
-  options = cli.read<Options>("haircut-path") catch e { return cli.report(e) }
+  options = cli.read<Options>(name) catch e { return cli.report(e) }
   match options.command {
-    :pictures => io.write_stdout(pictures.catalog())
-  } catch e {
-    return io.report(3, "haircut-path: {e}")
+    :draw(file, settings) => draw(file.path(), settings)
+    :pictures => print(pictures.catalog())
+  }
+}
+
+fn draw(file: Path, settings: Draw) -> u8 {
+  text = io.read_text(file) catch e { return io.report(2, "haircut-path: {e}") }
+  written = visit.parse(text) catch e { return io.report(1, "haircut-path: {e}") }
+  skips = written.skips + settings.skips.map(skip => visit.name_key(skip))
+  plan = skipping.plan(written.path, skips) catch e { return io.report(1, "haircut-path: {e}") }
+  booklet =
+    pages.lay_out(settings.title else written.title, plan.path, settings.paper, settings.across)
+
+  save(settings.out.path(), booklet) catch e { return io.report(3, "haircut-path: {e}") }
+
+  var report = skipping.explain(written.path, skips, plan)
+  if booklet.percent < 100 {
+    report.push("Drawn at {booklet.percent}% of the usual size, to fit the largest part on a page.")
   }
 
+  report.push("Saved {booklet.pages.size.with_noun("page", "pages")}.\n")
+  print(report.join("\n"))
+}
+
+fn save(folder: Path, booklet: pages.Booklet) {
+  io.make_folders(folder)
+  for number in 1..=booklet.pages.size {
+    io.save("{folder}/page-{number}.svg", svg.page(booklet, number))
+  }
+}
+
+fn print(text: Str) -> u8 {
+  io.write_stdout(text) catch e { return io.report(3, "haircut-path: {e}") }
   0
 }

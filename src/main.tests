@@ -1,5 +1,70 @@
 // These tests run the real main on a simulated machine.
-import server/scenarios { run_command }
+import server/scenarios { CommandResult, read_file, run_command, write_file }
+
+const salon = """
+  title Sam's <first> cut & dry
+  step cape: Cape on
+  step wash: Wash time
+  step towel, needs wash: Towel time
+  step dryer: Dryer time
+  step home: Home time
+  skip dryer
+  """
+
+fn page(number: Int) -> Text { read_file("out/page-{number}.svg") else "" }
+
+test "draw saves the pages, and says what it left out" with scenarios {
+  scenarios.run(main, autostart: false, files: [("in", salon)], () => {
+    expect run_command("draw in -o out --skip WASH") == CommandResult {
+      stdout: """
+        Left out wash, which is skipped.
+        Left out towel, which needs wash.
+        Left out dryer, which is skipped.
+        Saved 1 page.
+
+        """,
+    }
+
+    expect page(1).contains("Cape on") and page(1).contains("Home time")
+    expect ["wash", "towel", "dryer"].all(word => not page(1).lower_ascii().contains(word))
+    expect page(1).contains("&lt;first&gt; cut &amp; dry")
+  })
+}
+
+test "the title, the paper and the length of a row can be chosen" with scenarios {
+  scenarios.run(main, autostart: false, files: [("in", salon)], () => {
+    expect run_command("draw in -o out --title Ola --paper letter --across 1").exit_code == 0
+    expect page(1).contains(">Ola</text>") and not page(1).contains("Sam")
+    expect page(1).contains("width=\"215.9mm\" height=\"279.4mm\"")
+    expect page(1).contains("Page 1 of 2")
+  })
+}
+
+test "staff are told when the pages had to shrink" with scenarios {
+  scenarios.run(main, autostart: false, () => {
+    write_file("in", "choice\nstep toy: a\nor\nstep book: b\nend")
+    expect run_command("draw in -o out --across 1").stdout
+      == "Drawn at 78% of the usual size, to fit the largest part on a page.\nSaved 1 page.\n"
+  })
+}
+
+test "a mistake is reported, and nothing is saved" with scenarios {
+  scenarios.run(main, autostart: false, files: [("in", salon), ("bad", "\nstep cape")], () => {
+    expect run_command("draw bad -o out") == CommandResult {
+      exit_code: 1,
+      stderr: "haircut-path: line 2: some words are missing, as in \"step cape: I put on the cape\"\n",
+    }
+
+    expect run_command("draw in -o out --skip wsh") == CommandResult {
+      exit_code: 1,
+      stderr: "haircut-path: can't skip \"wsh\", since nothing in the visit has that name or picture\n",
+    }
+
+    expect run_command("draw missing -o out").exit_code == 2
+    expect run_command("draw in -o out --across 0").exit_code == 2
+    expect read_file("out/page-1.svg") is none
+  })
+}
 
 test "pictures prints the catalog" with scenarios {
   scenarios.run(main, autostart: false, () => {

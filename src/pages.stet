@@ -33,6 +33,7 @@ pub const title_top = 50
 pub const footer_height = 90
 
 const side_margin = 170  // The turns and the signs go here.
+const row_slack = 100    // A break is wider than a step, and this lets one take its place.
 const turn_depth = 110
 const min_row_gap = 56
 const max_row_gap = 130
@@ -42,8 +43,7 @@ pub fn lay_out(title: Str, path: [Part], paper: Paper, across: Across) -> Bookle
 
   parts = path.map(part => blocks.of_part(part))
 
-  // There's a little slack, so that a break can stand in for a step.
-  usual_width = across * (CardKind.step.width + min_gap + 10) - min_gap + 2 * side_margin
+  usual_width = across * (CardKind.step.width + min_gap) - min_gap + row_slack + 2 * side_margin
   title_lines = lettering.wrap(title, title_size, usual_width - side_margin)
   top = title_top + title_lines.size * title_line_height + 40
 

@@ -40,7 +40,7 @@ test "signs lead from each page to the next" {
 test "a choice that's longer than a row shrinks the page, and stays in one row" {
   booklet = booklet_of("choice\n{steps("a", 6)}or\n{steps("b", 1)}end", each(Paper.all))
   expect booklet.pages.map(page => rows_seen(page)) == [["a0 a1 a2 a3 a4 a5", "b0"]]
-  expect booklet.percent == 64
+  expect booklet.percent == 67
 }
 
 test "a choice that's taller than a page shrinks it too" {
