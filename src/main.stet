@@ -1,11 +1,10 @@
 // The command line. This is the only module that prints.
 import cli
 import io
-import system
 import ./pages { Across, Paper }
 import ./pictures
+import ./saving
 import ./skipping
-import ./svg
 import ./visit
 
 // Lays out a child's salon visit as a winding picture path.
@@ -47,7 +46,7 @@ fn draw(file: Path, settings: Draw) -> u8 {
   booklet =
     pages.lay_out(settings.title else written.title, plan.path, settings.paper, settings.across)
 
-  save(settings.out.path(), booklet) catch e { return io.report(3, "haircut-path: {e}") }
+  saving.save(settings.out.path(), booklet) catch e { return io.report(3, "haircut-path: {e}") }
 
   var report = skipping.explain(written.path, skips, plan)
   if booklet.percent < 100 {
@@ -56,13 +55,6 @@ fn draw(file: Path, settings: Draw) -> u8 {
 
   report.push("Saved {booklet.pages.size.with_noun("page", "pages")}.\n")
   print(report.join("\n"))
-}
-
-fn save(folder: Path, booklet: pages.Booklet) {
-  io.make_folders(folder)
-  for number in 1..=booklet.pages.size {
-    io.save("{folder}/page-{number}.svg", svg.page(booklet, number))
-  }
 }
 
 fn print(text: Str) -> u8 {

@@ -1,5 +1,5 @@
 // These tests run the real main on a simulated machine.
-import server/scenarios { CommandResult, read_file, run_command, write_file }
+import server/scenarios { CommandResult, check_concurrent, read_file, run_command, write_file }
 
 const salon = """
   title Sam's <first> cut & dry
@@ -63,6 +63,12 @@ test "a mistake is reported, and nothing is saved" with scenarios {
     expect run_command("draw missing -o out").exit_code == 2
     expect run_command("draw in -o out --across 0").exit_code == 2
     expect read_file("out/page-1.svg") is none
+  })
+}
+
+test "two runs that save to one folder don't mix their pages" with scenarios {
+  scenarios.run(main, autostart: false, files: [("in", salon)], () => {
+    check_concurrent("draw in -o out --across 1", "draw in -o out --skip wash")
   })
 }
 

@@ -1,0 +1,42 @@
+// Saves a booklet's pages in a folder. Pages that an earlier run left there may show what this
+// child skips, so they must never be found among the new ones.
+import io
+import system
+import ./pages { Booklet }
+import ./svg
+
+// The folder has a file with a page's name that this program didn't draw.
+pub data ForeignFile { name: Text }
+
+pub ForeignFile is Shown {
+  fn text(self) -> LogLine {
+    "{system.unquoted_line(@name)} in that folder wasn't drawn by this program, so nothing was saved"
+  }
+}
+
+pub fn save(folder: Path, booklet: Booklet) {
+  claim before io.save(_, _, _) { remove_old_pages returned _ }
+
+  io.make_folders(folder)
+  _lock = io.lock("{folder}/")
+  remove_old_pages(folder)
+  for number in 1..=booklet.pages.size {
+    io.save("{folder}/page-{number}.svg", svg.page(booklet, number))
+  }
+}
+
+fn remove_old_pages(folder: Path) {
+  names = io.list_names(folder).filter(name => is_page_name(name))
+  for name in names {
+    if not io.read("{folder}/{name}").starts_with(svg.opening) { fail ForeignFile { name } }
+  }
+
+  for name in names { io.remove("{folder}/{name}", durable: false) }
+
+  // Even if there are none, since a run that was killed may have removed some and not synced.
+  io.sync(folder)
+}
+
+fn is_page_name(name: Str) -> Bool {
+  name.strip_prefix("page-")?.strip_suffix(".svg")?.parse_digits(10) is not none
+}

@@ -1,0 +1,49 @@
+import sim
+import system { FakeDisk }
+import ./visit
+
+with Fs, Disk, FileInfo, FileControl = FakeDisk.new()
+
+// Each page holds two steps.
+fn booklet_of(title: Str, page_count: Int) -> Booklet {
+  text = List.filled_by(2 * page_count, index => "step s{index}, picture comb: Comb\n").join("")
+  pages.lay_out(title, visit.parse(text).path, :a4, 1)
+}
+
+fn pages_with(title: Str) -> Int {
+  Fs.files.count((name, bytes) => name.ends_with(".svg") and bytes.contains(">{title}<"))
+}
+
+test "a shorter booklet replaces all of a longer one, and leaves other files alone" {
+  save("out", booklet_of("Old", 3))
+  io.save("out/page-notes.svg", "mine")
+  save("out", booklet_of("New", 2))
+  expect io.list_names("out") == ["page-1.svg", "page-2.svg", "page-notes.svg"]
+  expect pages_with("Old") == 0 and pages_with("New") == 2
+}
+
+test "someone else's page is never replaced or removed" {
+  save("out", booklet_of("Old", 1))
+  name = each("page-1.svg", "page-7.svg")
+  io.save("out/{name}", "<svg/>")
+  before = copy Fs.files
+  expect save("out", booklet_of("New", 2)) fails ForeignFile { .. }
+  expect Fs.files == before
+}
+
+fn is_unmixed() -> Bool { pages_with("Old") == 0 or pages_with("New") == 0 }
+
+test "old pages are never found among new ones, whatever fails" {
+  save("out", booklet_of("Old", 3))
+  new = booklet_of("New", 2)
+  always(is_unmixed, () => {
+    simulate(() => sim.with_crashes(() => {
+      save("out", new) catch _ { return }
+      expect pages_with("New") == 2
+    }))
+
+    Disk.restart(Sim.below(9))
+  })
+
+  expect is_unmixed()
+}
