@@ -1,0 +1,189 @@
+// Reads pages back from their SVG, and follows the path as a finger would. It calls none of the
+// program's code.
+
+pub data Spot { x: Int, y: Int }
+
+// A curve is replaced by a few short lines.
+pub data Line { spots: List<Spot>, is_side: Bool }
+
+// A card or a sign. `kind` is "step", "pause" or "sign".
+pub data Thing {
+  kind: Text,
+  left: Int,
+  top: Int,
+  right: Int,
+  bottom: Int,
+  words: Text,
+  check_boxes: Int,
+}
+
+pub data Arrow { at: Spot, degrees: Int }
+
+pub data Seen {
+  width: Int,
+  height: Int,
+  lines: List<Line>,
+  things: List<Thing>,
+  arrows: List<Arrow>,
+}
+
+pub fn Seen.new(svg: Str) -> Seen {
+  [_, _, width, height] =
+    numbers(attribute(svg, "viewBox")) else panic("a viewBox has four numbers")
+  var lines = List<Line>(), arrows = List<Arrow>()
+  for row in svg.lines().filter(row => row.contains("<path class=")) {
+    match attribute(row, "class") {
+      "main" => lines.push(Line { spots: spots_of(attribute(row, "d")), is_side: false })
+      "side" => lines.push(Line { spots: spots_of(attribute(row, "d")), is_side: true })
+      "arrow" => {
+        [x, y, degrees] = numbers(attribute(row, "transform")) else panic("an arrow has three")
+        arrows.push(Arrow { at: Spot { x, y }, degrees })
+      }
+      else => {}
+    }
+  }
+
+  things = svg.split_text("<g><").list()[1..].map(rest => thing_of(rest.cut_text("</g>\n").0))
+  Seen { width, height, lines, things, arrows }
+}
+
+fn attribute(element: Str, name: Str) -> Str {
+  (element.cut_text(" {name}=\"").1 else panic("no {name}")).cut('"').0
+}
+
+const between_numbers = ascii_set_where(c => c is not '0'..='9' | '-')
+
+fn numbers(text: Str) -> List<Int> {
+  text.split_in(between_numbers).filter_map(word => word.to_int())
+}
+
+fn spots_of(data: Str) -> List<Spot> {
+  var spots = List<Spot>()
+  for command in data.replace("L", ";L").replace("Q", ";Q").split(';') {
+    match numbers(command) {
+      [x, y] => spots.push(Spot { x, y })
+      [cx, cy, x, y] => {
+        from = copy spots[spots.size - 1]
+        for t in 1..=4 {
+          (a, b, c) = ((4 - t) * (4 - t), 2 * t * (4 - t), t * t)
+          spots.push(Spot {
+            x: (a * from.x + b * cx + c * x) / 16,
+            y: (a * from.y + b * cy + c * y) / 16,
+          })
+        }
+      }
+      else => panic("a road is lines and curves")
+    }
+  }
+
+  spots.dedup()
+  spots
+}
+
+fn thing_of(group: Str) -> Thing {
+  kind = attribute(group, "class")
+  names: List<Text> = if kind == "sign" {
+    ["cx", "cy", "r", "r"]
+  } else {
+    ["x", "y", "width", "height"]
+  }
+
+  [x, y, width, height] = names.flat_map(name => numbers(attribute(group, name))) else panic("four")
+  (left, top) = if kind == "sign" { (x - width, y - height) } else { (x, y) }
+  texts = group.split_text("</text>").list()
+  words = texts[..texts.size - 1].map(text => text.cut_last('>').1 else "").join(" ")
+  check_boxes = group.count("class=\"check\"")
+  Thing { kind, left, top, right: x + width, bottom: y + height, words, check_boxes }
+}
+
+pub fn Line.first(self) -> Spot { @spots[0] }
+pub fn Line.last(self) -> Spot { @spots[@spots.size - 1] }
+
+// Says whether the line ends up going back the way that it came.
+pub fn Line.is_turn(self) -> Bool {
+  not @is_side and (@spots[1].x > @first().x) != (@last().x > @spots[@spots.size - 2].x)
+}
+
+pub fn Thing.is_met_at(self, spot: Spot) -> Bool {
+  (spot.x == @left or spot.x == @right) and @top < spot.y < @bottom
+}
+
+fn Thing.far_side(self, spot: Spot) -> Spot { Spot { x: @left + @right - spot.x, y: spot.y } }
+
+fn Thing.label(self) -> Text {
+  name = @words.cut(' ').0
+  if @kind == "pause" { "break:{name}" } else { name }
+}
+
+type Finger {
+  moves: Set<Text> = Set(),
+  walked: Set<(Int, Int)> = Set(),          // the page and the line
+  reached: Set<(Int, Spot, Text)> = Set(),  // the page, the spot and what happened last
+}
+
+// Follows every way from the start, and returns the moves in the form that made_up.tests gives. It
+// fails the test at a dead end, a break that doesn't come back, or a turn inside a choice.
+pub fn follow(pages: [Seen]) -> Set<Text> {
+  var finger = Finger {}
+  finger.enter(pages, 0, "Start", "start")
+
+  // Nothing is drawn that's off the path, and nothing is drawn twice.
+  expect finger.walked.size == pages.sum(page => page.lines.size)
+  cards = pages.flat_map(page => page.things.filter(thing => thing.kind != "sign"))
+  met = Set.of(finger.moves.map(move => "{move.cut(' ').0}"))
+  expect (cards.map(card => card.label()) + ["start"]).sorted() == met.keys().sorted()
+  finger.moves
+}
+
+fn Finger.enter(edit self, pages: [Seen], number: Int, words: Str, last: Str) {
+  sign = pages[number].things.first_where(thing => thing.words == words) else panic("no {words}")
+  @leave(pages, number, Spot { x: sign.right, y: (sign.top + sign.bottom) / 2 }, last, 0)
+}
+
+// `open` is how many choices have split and not yet rejoined.
+fn Finger.leave(edit self, pages: [Seen], number: Int, spot: Spot, last: Str, open: Int) {
+  if not @reached.add((number, spot, last)) { return }
+
+  var ways = 0
+  for index, line in pages[number].lines {
+    if line.is_side or line.first() != spot { continue }
+    ways += 1
+    expect open == 0 or not line.is_turn()
+    @walked.add((number, index))
+    @arrive(pages, number, line.last(), last, open)
+  }
+
+  is_fork = pages[number].things.any(thing => thing.words == "I choose" and thing.is_met_at(spot))
+  expect if is_fork { ways >= 2 } else { ways == 1 }
+}
+
+fn Finger.arrive(edit self, pages: [Seen], number: Int, spot: Spot, last: Str, open: Int) {
+  page = pages[number]
+  if page.things.first_where(thing => thing.is_met_at(spot)) is some(thing) {
+    if thing.kind == "step" {
+      expect thing.check_boxes == 1
+      @moves.add("{last} {thing.label()}")
+      @leave(pages, number, thing.far_side(spot), thing.label(), open)
+    } else if thing.words == "I choose" {
+      @leave(pages, number, thing.far_side(spot), last, open + 1)
+    } else if number + 1 < pages.size {
+      expect thing.words == "Go to page {number + 2}" and open == 0
+      @enter(pages, number + 1, "From page {number + 1}", last)
+    } else {
+      expect thing.words == "All done!" and open == 0
+      @moves.add("{last} finish")
+    }
+  } else if page.lines.find_where(line => line.is_side and line.first() == spot) is some(out) {
+    end = page.lines[out].last()
+    card = page.things.first_where(thing => thing.is_met_at(end)) else panic("a loop has no card")
+    back =
+      page.lines.find_where(line => line.first() == card.far_side(end)) else panic("no way back")
+    expect card.kind == "pause" and page.lines[back].last() == spot
+    @walked.extend([(number, out), (number, back)])
+    @moves.add("{last} {card.label()}")
+    @leave(pages, number, spot, card.label(), open)
+  } else {
+    is_join = page.lines.count(line => line.last() == spot) > 1
+    @leave(pages, number, spot, last, if is_join { open - 1 } else { open })
+  }
+}

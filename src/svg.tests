@@ -1,0 +1,30 @@
+// These tests check the rules in NOTES.md on the SVG itself, for made-up visits.
+import random
+import ./made_up { MadeUp }
+import ./pages { Across, Paper }
+import ./seen { Seen }
+import ./skipping
+import ./visit
+
+fn draw(file: Str, paper: Paper, across: Across) -> List<Seen> {
+  written = visit.parse(file)
+  path = skipping.plan(written.path, written.skips).path
+  booklet = pages.lay_out(written.title, path, paper, across)
+  List.filled_by(booklet.pages.size, index => Seen(page(booklet, index + 1)))
+}
+
+test "the drawn path has every way through the visit, and no other" (
+  seed: u32,
+  paper: Paper,
+  number: u8,
+) {
+  across = 1 + Int(number) % 6
+  var rng = random.new(seed)
+  made = MadeUp(edit rng)
+  file = made.file(edit rng)
+  if made.moves() is some(moves) {
+    expect seen.follow(draw(file, paper, across)) == moves
+  } else {
+    expect draw(file, paper, across) fails skipping.Refusal.no_steps
+  }
+}
