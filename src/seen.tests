@@ -21,7 +21,8 @@ pub data Arrow { at: Spot, degrees: Int }
 
 pub data Seen {
   width: Int,
-  height: Int,
+  title_bottom: Int,
+  footer_top: Int,
   lines: List<Line>,
   things: List<Thing>,
   arrows: List<Arrow>,
@@ -44,7 +45,14 @@ pub fn Seen.new(svg: Str) -> Seen {
   }
 
   things = svg.split_text("<g><").list()[1..].map(rest => thing_of(rest.cut_text("</g>\n").0))
-  Seen { width, height, lines, things, arrows }
+
+  // Each text has an x, a y and a size. The title's is the largest, and the page's number is last.
+  texts = svg.split_text("<text").list()[1..].map(text => numbers(text.cut('>').0))
+  title_bottom = (texts.last_where(text => text[2] >= 40) else panic("no title"))[1] + 12
+  footer = texts[texts.size - 1]
+  expect footer[1] < height
+
+  Seen { width, title_bottom, footer_top: footer[1] - footer[2], lines, things, arrows }
 }
 
 fn attribute(element: Str, name: Str) -> Str {

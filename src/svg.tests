@@ -1,6 +1,7 @@
 // These tests check the rules in NOTES.md on the SVG itself, for made-up visits.
 import random
 import ./made_up { MadeUp }
+import ./measures
 import ./pages { Across, Paper }
 import ./seen { Seen }
 import ./skipping
@@ -26,5 +27,21 @@ test "the drawn path has every way through the visit, and no other" (
     expect seen.follow(draw(file, paper, across)) == moves
   } else {
     expect draw(file, paper, across) fails skipping.Refusal.no_steps
+  }
+}
+
+test "nothing crosses or is covered, and arrows show the way" (
+  seed: u32,
+  paper: Paper,
+  number: u8,
+) {
+  var rng = random.new(seed)
+  made = MadeUp(edit rng)
+  if made.moves() is none { return }
+
+  for drawn in draw(made.file(edit rng), paper, 1 + Int(number) % 6) {
+    measures.expect_no_crossing(drawn)
+    measures.expect_nothing_covered(drawn)
+    measures.expect_arrows(drawn)
   }
 }

@@ -1,0 +1,127 @@
+// Measures pages that were read back from their SVG, for things that run into each other and for
+// arrows that are missing or point the wrong way.
+import ./seen { Line, Seen, Spot, Thing }
+
+data Stretch { from: Spot, to: Spot }
+
+fn stretches(line: Line) -> List<Stretch> {
+  List.filled_by(line.spots.size - 1, at => Stretch {
+    from: line.spots[at],
+    to: line.spots[at + 1],
+  })
+}
+
+fn half_width(line: Line) -> F64 {
+  if line.is_side { 12.5 } else { 17.5 }
+}
+
+fn Stretch.distance_to(self, spot: Spot) -> F64 {
+  (dx, dy) = (F64(@to.x - @from.x), F64(@to.y - @from.y))
+  (x, y) = (F64(spot.x - @from.x), F64(spot.y - @from.y))
+  along = ((x * dx + y * dy) / (dx * dx + dy * dy)).clamp(0.0, 1.0)
+  ((x - along * dx).powi(2) + (y - along * dy).powi(2)).sqrt()
+}
+
+fn Stretch.side_of(self, spot: Spot) -> Int {
+  ((@to.x - @from.x) * (spot.y - @from.y) - (@to.y - @from.y) * (spot.x - @from.x)).sign()
+}
+
+fn gap(a: Stretch, b: Stretch) -> F64 {
+  if a.side_of(b.from) * a.side_of(b.to) < 0 and b.side_of(a.from) * b.side_of(a.to) < 0 {
+    return 0.0
+  }
+
+  min(
+    min(a.distance_to(b.from), a.distance_to(b.to)),
+    min(b.distance_to(a.from), b.distance_to(a.to)),
+  )
+}
+
+// Roads keep their own width apart, unless they share an end. Then they touch nowhere else.
+pub fn expect_no_crossing(page: Seen) {
+  for index, line in page.lines {
+    own = stretches(line)
+    for at, a in own {
+      for b in own[min(at + 2, own.size)..] { expect gap(a, b) > 0.0 }
+    }
+
+    for other in page.lines[..index] {
+      shared =
+        [line.first(), line.last()].filter(end => end == other.first() or end == other.last())
+      for b in stretches(other) {
+        for a in own {
+          if shared.is_empty() {
+            expect gap(a, b) > half_width(line) + half_width(other)
+          } else if shared.any(end => [a.from, a.to].has(end) and [b.from, b.to].has(end)) {
+            expect [a.from, a.to].count(end => b.distance_to(end) == 0.0) == 1
+            expect [b.from, b.to].count(end => a.distance_to(end) == 0.0) == 1
+          } else {
+            expect gap(a, b) > 0.0
+          }
+        }
+      }
+    }
+  }
+}
+
+fn is_inside(spot: Spot, thing: Thing) -> Bool {
+  thing.left < spot.x < thing.right and thing.top < spot.y < thing.bottom
+}
+
+fn sides(thing: Thing, inset: Int) -> List<Stretch> {
+  (left, right) = (thing.left + inset, thing.right - inset)
+  (top, bottom) = (thing.top + inset, thing.bottom - inset)
+  corners =
+    [(left, top), (right, top), (right, bottom), (left, bottom)].map(((x, y)) => Spot { x, y })
+  List.filled_by(4, at => Stretch { from: corners[at], to: corners[(at + 1) % 4] })
+}
+
+// Cards and signs are on the paper, clear of each other, and clear of any road that isn't theirs.
+pub fn expect_nothing_covered(page: Seen) {
+  for index, thing in page.things {
+    expect 20 <= thing.left and thing.right <= page.width - 20
+    expect page.title_bottom < thing.top and thing.bottom < page.footer_top
+    for other in page.things[..index] {
+      expect other.right < thing.left
+        or thing.right < other.left
+        or other.bottom < thing.top
+        or thing.bottom < other.top
+    }
+
+    for line in page.lines {
+      is_its_own = thing.is_met_at(line.first()) or thing.is_met_at(line.last())
+      (inset, room) = if is_its_own { (1, 0.0) } else { (0, half_width(line)) }
+      edges = sides(thing, inset)
+      expect not line.spots.any(spot => is_inside(spot, thing))
+      expect stretches(line).all(stretch => edges.all(edge => gap(stretch, edge) > room))
+    }
+  }
+
+  for line in page.lines {
+    expect line.spots.all(spot => 40 <= spot.x <= page.width - 40)
+    expect line.spots.all(spot => page.title_bottom < spot.y < page.footer_top)
+  }
+}
+
+// Every arrow can be seen and points along its road, and every row has one.
+pub fn expect_arrows(page: Seen) {
+  all = page.lines.flat_map(line => stretches(line))
+  for arrow in page.arrows {
+    under = all.min_by(stretch => stretch.distance_to(arrow.at)) else panic("there are no roads")
+    bearing = F64(under.to.y - under.from.y).atan2(F64(under.to.x - under.from.x))
+    expect under.distance_to(arrow.at) < 2.0
+    expect (bearing - F64(arrow.degrees).to_radians()).cos() > 0.99
+    expect not page.things.any(thing => is_inside(arrow.at, thing))
+  }
+
+  // The first row heads right, and each turn leads down to one that heads the other way.
+  turns = page.lines.filter(line => line.is_turn()).sorted_by(line => line.first().y)
+  entrance = page.things.first_where(
+    thing => thing.words == "Start" or thing.words.starts_with("From")
+  ) else panic("there's no way in")
+  levels = [(entrance.top + entrance.bottom) / 2] + turns.map(turn => turn.last().y)
+  for row, y in levels {
+    expect page.arrows.any(arrow => arrow.at.y == y and arrow.degrees == row % 2 * 180)
+    if turns.get(row) is some(turn) { expect turn.first().y == y and turn.last().y > y }
+  }
+}
