@@ -19,6 +19,7 @@ const loop_card_rise = 92
 
 const lane_gap = 56   // The word "or" goes here.
 const lane_lead = 23  // A lane runs level for at least this far at each end.
+const lead_after_join = 120
 const min_fan = 66
 
 pub fn of_part(part: Part) -> Block {
@@ -77,7 +78,11 @@ fn choice_block(options: [List<Part>]) -> Block {
   fan = max(min_fan, reach / 3)
   fork = point(2 * sign_radius, 0)
   lanes_left = fork.x + fan + lane_lead
-  join = point(lanes_left + lanes_width + lane_lead + fan, 0)
+
+  // An inner choice's join would look like a crossing if the road bent straight after it.
+  ends_in_join = options.any(option => option.last() is some(:choice(_)))
+  lead_out = if ends_in_join { lead_after_join } else { lane_lead }
+  join = point(lanes_left + lanes_width + lead_out + fan, 0)
 
   var drawing = Drawing { marks: [Mark { at: point(sign_radius, 0), kind: :sign(:choose) }] }
   var top = -above

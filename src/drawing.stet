@@ -11,7 +11,7 @@ pub data Road { points: List<Point>, is_side: Bool = false }
 // A step's footer holds its check box. A break may be taken or not, so it has none.
 pub table CardKind | width: Int | picture_size: Int | font_size: Int | min_lines: Int
     | footer: Int {
-  step  | 180 | 108 | 21 | 3 | 52
+  step  | 180 | 108 | 21 | 3 | 56
   pause | 152 | 84  | 19 | 2 | 10
 }
 
