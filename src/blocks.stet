@@ -1,11 +1,15 @@
 // Draws each part of a path in a box of its own. Boxes are only ever put side by side or one above
 // another, with roads in the gaps, which is why no two roads cross.
 import ./drawing { Card, CardKind, Drawing, Mark, Road, point, sign_radius }
-import ./visit { Part, Stop }
+import ./visit { Part, Stop, all_stops, stops_in, stops_of }
 
 // The path comes in at (0, 0) and leaves at (width, 0). The box reaches `above` and `below` that
 // line.
 pub data Block { width: Int, above: Int, below: Int, drawing: Drawing }
+
+pub spec fn stops_on(blocks: [Block]) -> List<Stop> {
+  blocks.flat_map(block => block.drawing.stops())
+}
 
 // This is the shortest road between two blocks, which has room for an arrow.
 pub const min_gap = 50
@@ -22,7 +26,16 @@ const lane_lead = 23  // A lane runs level for at least this far at each end.
 const lead_after_join = 120
 const min_fan = 66
 
-pub fn of_part(part: Part) -> Block {
+// Returns a block for each part of the path.
+pub fn of_path(path: [Part]) -> List<Block> {
+  claim stops_on(result) == stops_in(path)
+
+  path.map(part => of_part(part))
+}
+
+fn of_part(part: Part) -> Block {
+  claim result.drawing.stops() == stops_of(part)
+
   match part {
     :step(stop) => step_block(stop)
     :pause(stop) => break_block(stop)
@@ -65,9 +78,20 @@ fn break_block(stop: Stop) -> Block {
 // Each option is a lane. Roads fan out to the lanes from a sign, and back in to where the block
 // ends.
 fn choice_block(options: [List<Part>]) -> Block {
-  option_blocks = options.map(option => option.map(part => of_part(part)))
+  claim result.drawing.stops() == all_stops(options)
+
+  var option_blocks = List<List<Block>>()
+  for index, option in options {
+    invariant option_blocks.size == index
+    invariant every at in 0..index { stops_on(option_blocks[at]) == stops_in(options[at]) }
+
+    option_blocks.push(of_path(option))
+  }
+
   lanes_width = option_blocks.map(blocks => natural_width(blocks)).max() else panic("no options")
   lanes = option_blocks.map(blocks => spread(blocks, lanes_width))
+  prove every at in 0..options.size { lanes[at].drawing.stops() == stops_in(options[at]) }
+  proof flat_map_same(lanes, lane => lane.drawing.stops(), options, option => stops_in(option))
 
   // The first and last lanes are as far above the path as below it.
   height = lanes.sum(lane => lane.above + lane.below + lane_gap) - lane_gap
@@ -87,6 +111,8 @@ fn choice_block(options: [List<Part>]) -> Block {
   var drawing = Drawing { marks: [Mark { at: point(sign_radius, 0), kind: :sign(:choose) }] }
   var top = -above
   for index, lane in lanes {
+    invariant drawing.stops() == stops_on(lanes[..index])
+
     if index > 0 {
       at = point(lanes_left + lanes_width / 2, top - lane_gap / 2)
       drawing.marks.push(Mark { at, kind: :between_options })
@@ -109,10 +135,13 @@ fn natural_width(blocks: [Block]) -> Int { blocks.sum(block => block.width + min
 // the result is meant to be centered in `room`.
 pub fn spread(blocks: [Block], room: Int) -> Block {
   require natural_width(blocks) <= room
+  claim result.drawing.stops() == stops_on(blocks)
 
   gap = min_gap + (room - natural_width(blocks)) / (blocks.size + 1)
   var joined = Block { width: 0, above: 0, below: 0, drawing: Drawing {} }
   for index, block in blocks {
+    invariant joined.drawing.stops() == stops_on(blocks[..index])
+
     if index > 0 {
       joined.drawing.roads.push(Road {
         points: [point(joined.width, 0), point(joined.width + gap, 0)],

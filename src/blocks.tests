@@ -1,4 +1,4 @@
-fn blocks_of(text: Str) -> List<Block> { visit.parse(text).path.map(part => of_part(part)) }
+fn blocks_of(text: Str) -> List<Block> { of_path(visit.parse(text).path) }
 
 const long_words = "I can hold the comb while we count to twenty, and then we will stop and look"
 

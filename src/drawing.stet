@@ -46,6 +46,8 @@ pub type MarkKind = sign(Sign) | between_options | break_point
 
 pub data Drawing { roads: List<Road> = [], cards: List<Card> = [], marks: List<Mark> = [] }
 
+pub spec fn Drawing.stops(self) -> List<Stop> { @cards.map(card => card.stop) }
+
 pub table Heading | sign: Int {
   right           | 1
   left            | -1
@@ -53,6 +55,8 @@ pub table Heading | sign: Int {
 
 // Adds another drawing, with its own origin at `origin`. If it heads left, it's mirrored.
 pub fn Drawing.add(edit self, other: Drawing, origin: Point, heading: Heading = :right) {
+  claim @stops() == (old self).stops() + other.stops()
+
   for road in other.roads {
     @roads.push(Road { ..road, points: road.points.map(point => point.placed(origin, heading)) })
   }

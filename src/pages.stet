@@ -1,9 +1,9 @@
 // Folds a path into rows that wind down the page, and the rows into pages.
-import ./blocks { Block, min_gap }
+import ./blocks { Block, min_gap, stops_on }
 import ./drawing { CardKind, Drawing, Heading, Mark, Point, Road, Sign, point, sign_radius }
 import ./folding { fold }
 import ./lettering
-import ./visit { Part }
+import ./visit { Part, stops_in }
 
 // The sizes are in tenths of a millimeter.
 pub table Paper | width: Int | height: Int {
@@ -41,7 +41,10 @@ const max_row_gap = 130
 pub fn lay_out(title: Str, path: [Part], paper: Paper, across: Across) -> Booklet {
   require not path.is_empty()
 
-  parts = path.map(part => blocks.of_part(part))
+  // The pages have one card for each step and break, in order, and no other cards.
+  claim result.pages.flat_map(page => page.stops()) == stops_in(path)
+
+  parts = blocks.of_path(path)
 
   usual_width = across * (CardKind.step.width + min_gap) - min_gap + row_slack + 2 * side_margin
   title_lines = lettering.wrap(title, title_size, usual_width - side_margin)
@@ -59,13 +62,17 @@ pub fn lay_out(title: Str, path: [Part], paper: Paper, across: Across) -> Bookle
   height = width * paper.height / paper.width
 
   row_room = width - 2 * side_margin
-  rows =
-    fold(parts, row_room, min_gap, block => block.width).map(row => blocks.spread(row, row_room))
+  folded = fold(parts, row_room, min_gap, block => block.width)
+  rows = folded.map(row => blocks.spread(row, row_room))
+  proof rows_keep_stops(folded, rows)
 
   frame = Frame { width, top, room: height - top - footer_height }
   sheets = fold(rows, frame.room, min_row_gap, row => row.above + row.below)
   var pages = List<Drawing>()
   for index, sheet in sheets {
+    invariant pages.flat_map(page => page.stops())
+      == stops_on(sheets[..index].flat_map(done => done))
+
     number = index + 1
     first: Sign = if number == 1 { :start } else { :from_page(number - 1) }
     last: Sign = if number == sheets.size { :finish } else { :to_page(number + 1) }
@@ -75,11 +82,26 @@ pub fn lay_out(title: Str, path: [Part], paper: Paper, across: Across) -> Bookle
   Booklet { paper, width, height, percent: 100 * usual_width / width, title: title_lines, pages }
 }
 
+proof fn rows_keep_stops(folded: [List<Block>], rows: [Block]) {
+  require rows.size == folded.size
+  require every at in 0..rows.size { rows[at].drawing.stops() == stops_on(folded[at]) }
+  claim stops_on(rows) == stops_on(folded.flat_map(row => row))
+
+  if rows.size > 0 {
+    last = rows.size - 1
+    rows_keep_stops(folded[..last], rows[..last])
+    prove folded.flat_map(row => row) == folded[..last].flat_map(row => row) + folded[last]
+    prove rows == rows[..last] + [rows[last]]
+  }
+}
+
 // The rows of a page start at `top`, and may take up `room` below it.
 type Frame { width: Int, top: Int, room: Int }
 
 // Draws a page's rows from one sign to another. Every page starts at its top left, as a book does.
 fn Frame.wind(self, rows: [Block], first: Sign, last: Sign) -> Drawing {
+  claim result.stops() == stops_on(rows)
+
   spare = @room - rows.sum(row => row.above + row.below)
   row_gap = (spare / rows.size).clamp(min_row_gap, max_row_gap)
   sign_edge = side_margin - min_gap
@@ -88,6 +110,8 @@ fn Frame.wind(self, rows: [Block], first: Sign, last: Sign) -> Drawing {
   page.marks.push(Mark { at: point(sign_edge - sign_radius, y), kind: :sign(first) })
   var approach: List<Point> = [point(sign_edge, y)]
   for index, row in rows {
+    invariant page.stops() == stops_on(rows[..index])
+
     // Distances along a row are measured from the edge of the page that it starts at.
     heading: Heading = if index % 2 == 0 { :right } else { :left }
     edge = point(if heading is :right { 0 } else { @width }, y)

@@ -1,6 +1,6 @@
 // Takes what a child skips out of a path, and joins up what's left.
 import system
-import ./visit { Part, Stop }
+import ./visit { Part, Stop, all_stops, stops_in }
 
 // `path` is all that the rest of the program gets, so it can't draw what was left out.
 pub data Plan { path: List<Part>, skipped: Set<Text> }
@@ -238,19 +238,6 @@ spec fn is_forced(names: Set<Text>, stops: [Stop], skips: [Text]) -> Bool {
 
 spec fn is_least_closed(names: Set<Text>, stops: [Stop], skips: [Text]) -> Bool {
   is_closed(names, stops, skips) and is_forced(names, stops, skips)
-}
-
-spec fn stops_in(path: [Part]) -> List<Stop> { path.flat_map(part => stops_of(part)) }
-
-spec fn all_stops(options: [List<Part>]) -> List<Stop> {
-  options.flat_map(option => stops_in(option))
-}
-
-spec fn stops_of(part: Part) -> List<Stop> {
-  match part {
-    :step(stop) | :pause(stop) => [stop]
-    :choice(options) => all_stops(options)
-  }
 }
 
 spec fn steps_in(path: [Part]) -> List<Stop> { path.flat_map(part => steps_of(part)) }

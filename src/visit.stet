@@ -12,6 +12,20 @@ pub type Part = step(Stop) | pause(Stop) | choice(List<List<Part>>)
 
 pub data Visit { title: Text, path: List<Part>, skips: List<Text> }
 
+// For claims, these list the steps and breaks in the order that they were written.
+pub spec fn stops_in(path: [Part]) -> List<Stop> { path.flat_map(part => stops_of(part)) }
+
+pub spec fn all_stops(options: [List<Part>]) -> List<Stop> {
+  options.flat_map(option => stops_in(option))
+}
+
+pub spec fn stops_of(part: Part) -> List<Stop> {
+  match part {
+    :step(stop) | :pause(stop) => [stop]
+    :choice(options) => all_stops(options)
+  }
+}
+
 pub type Problem =
   | unknown_keyword(Text)
   | unexpected_words(Text)
