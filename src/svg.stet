@@ -104,13 +104,16 @@ fn outline(road: Road) -> Text {
 const min_arrow_room = 24
 const arrow_spacing = 220
 
+// A choice's roads grow with its options, so without this its arrows would grow with their square.
+const max_arrows_in_line = 8
+
 fn arrows(straight: Straight, style: RoadStyle) -> List<Html> {
   Straight { from, to } = straight
   length = distance(from, to)
   if length < min_arrow_room { return [] }
 
   angle = F64(to.y - from.y).atan2(F64(to.x - from.x)).to_degrees().to_fixed(0)
-  count = length.ceil_div(arrow_spacing)
+  count = min(length.ceil_div(arrow_spacing), max_arrows_in_line)
   List.filled_by(count, index => {
     at = toward(from, to, 2 * index + 1, 2 * count)
     "<path class=\"arrow\" transform=\"translate({pair(at)}) rotate({angle})\" d=\"{style.arrow}\"/>\n"

@@ -1,6 +1,18 @@
 #!/bin/sh
-# Runs the built program, $PROGRAM, in an empty folder.
+# Runs the built program, $PROGRAM, in an empty folder, on the example that README.md uses.
 set -e
+example="$(dirname "$0")/../examples/haircut.visit"
 
 "$PROGRAM" pictures > pictures.svg
 grep -q '>scissors</text>' pictures.svg
+
+test "$("$PROGRAM" draw "$example" -o sam)" = "Saved 2 pages."
+grep -q 'Clippers buzz' sam/page-1.svg
+
+# The second page of the longer visit has the dryer, so it mustn't be left behind.
+"$PROGRAM" draw "$example" -o sam --title "Sam's haircut" --skip clippers --skip dryer --skip wash \
+  --skip gel > report
+grep -q '^Left out ears, which needs clippers.$' report
+test "$(ls sam)" = "page-1.svg"
+grep -q 'Scissors go' sam/page-1.svg
+test "$(grep -ciE 'clippers|defenders|dryer|towel|>[^<]*gel' sam/page-1.svg)" = 0
