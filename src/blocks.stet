@@ -90,7 +90,6 @@ fn choice_block(options: [List<Part>]) -> Block {
 
   lanes_width = option_blocks.map(blocks => natural_width(blocks)).max() else panic("no options")
   lanes = option_blocks.map(blocks => spread(blocks, lanes_width))
-  prove every at in 0..options.size { lanes[at].drawing.stops() == stops_in(options[at]) }
   proof flat_map_same(lanes, lane => lane.drawing.stops(), options, option => stops_in(option))
 
   // The first and last lanes are as far above the path as below it.
@@ -140,8 +139,6 @@ pub fn spread(blocks: [Block], room: Int) -> Block {
   gap = min_gap + (room - natural_width(blocks)) / (blocks.size + 1)
   var joined = Block { width: 0, above: 0, below: 0, drawing: Drawing {} }
   for index, block in blocks {
-    invariant joined.drawing.stops() == stops_on(blocks[..index])
-
     if index > 0 {
       joined.drawing.roads.push(Road {
         points: [point(joined.width, 0), point(joined.width + gap, 0)],

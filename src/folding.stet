@@ -20,10 +20,6 @@ pub fn fold<T: Copy>(items: [T], room: Int, gap: Int, size: fn(T) -> Int) -> Lis
     invariant used == group.sum(added => size(added) + gap)
     invariant group.size < 2 or used - gap <= room
     invariant groups.is_empty() or not group.is_empty()
-    invariant every done in groups {
-      done.size == 1 or (done.size > 1 and done.sum(added => size(added) + gap) - gap <= room)
-    }
-
     invariant every next in 1..=groups.size {
       first = if next < groups.size { groups[next][0] } else { group[0] }
       groups[next - 1].sum(added => size(added) + gap) + size(first) > room

@@ -90,8 +90,6 @@ proof fn rows_keep_stops(folded: [List<Block>], rows: [Block]) {
   if rows.size > 0 {
     last = rows.size - 1
     rows_keep_stops(folded[..last], rows[..last])
-    prove folded.flat_map(row => row) == folded[..last].flat_map(row => row) + folded[last]
-    prove rows == rows[..last] + [rows[last]]
   }
 }
 
@@ -110,8 +108,6 @@ fn Frame.wind(self, rows: [Block], first: Sign, last: Sign) -> Drawing {
   page.marks.push(Mark { at: point(sign_edge - sign_radius, y), kind: :sign(first) })
   var approach: List<Point> = [point(sign_edge, y)]
   for index, row in rows {
-    invariant page.stops() == stops_on(rows[..index])
-
     // Distances along a row are measured from the edge of the page that it starts at.
     heading: Heading = if index % 2 == 0 { :right } else { :left }
     edge = point(if heading is :right { 0 } else { @width }, y)

@@ -157,6 +157,7 @@ fn without(path: [Part], skipped: Set<Text>) -> List<Part> {
 
   var kept = List<Part>()
   for at, part in path {
+    // The prover finds this by itself, but it shows a reader what `pruned_joins` is for.
     invariant is_pruned(kept, path[..at], skipped)
 
     more: List<Part> = match part {
@@ -165,7 +166,6 @@ fn without(path: [Part], skipped: Set<Text>) -> List<Part> {
     }
 
     proof pruned_joins(kept, path[..at], more, [part], skipped)
-    prove path[..at + 1] == path[..at] + [part]
     kept.append(more)
   }
 
