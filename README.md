@@ -41,12 +41,12 @@ skip wash
 - **skip**, like `--skip`, names steps, breaks or pictures to leave out. A name that matches nothing is refused, in case it's misspelled.
 
 ## What's proved, and what's tested
-Proved, for any visit that has been read and is then laid out:
+Proved, of skipping and then laying out any visit that isn't refused:
 - No card is laid out for a step or a break that's skipped, or that needs a skipped step, directly or through others.
-- Every other step gets exactly one card, in the order that it was written.
+- Every other step is kept, in the order that it was written, and gets a card.
 
 Only tested:
-- Reading the file and the options, which visits are refused, and turning the layout into SVG.
+- Reading the file and the options, passing them on to those two stages, which visits are refused, fitting the words to a card, and turning the layout into SVG.
 - That breaks are kept and come back to the point that they left, that each step stays in its own option, and that every choice rejoins before a turn, a new page or the finish. The tests make up visits, follow the path in their SVG, and compare it with a model of the spec.
 - That no paths cross or run over a picture, and that arrows point the right way in every row. These are measured in the same SVG.
 - That an earlier run's pages are never found among the new ones, even after a crash or with two runs at once.
