@@ -3,7 +3,7 @@
 import random
 
 // A stop's name is also the first of its words, so it can be found on a page.
-data Stop { name: Text, picture: Text, is_break: Bool, needs: List<Text> = [] }
+pub data Stop { name: Text, picture: Text, is_break: Bool, needs: List<Text> = [] }
 type Item = stop(Int) | choice(List<List<Item>>)
 
 pub type MadeUp { stops: List<Stop> = [], items: List<Item> = [], skips: List<Text> = [] }
@@ -79,6 +79,12 @@ fn MadeUp.lines(self, items: [Item], edit rng: random.Rng) -> Text {
 
   text
 }
+
+pub fn MadeUp.stop_named(self, name: Str) -> Stop {
+  @stops.first_where(stop => stop.name == name) else panic("nothing is called {name}")
+}
+
+pub fn MadeUp.is_skipped(self, name: Str) -> Bool { @skips.has(name) }
 
 // "A skipped step never appears, and neither does a step that depends on it."
 fn MadeUp.hidden(self) -> Set<Text> {

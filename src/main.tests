@@ -1,5 +1,6 @@
 // These tests run the real main on a simulated machine.
 import server/scenarios { CommandResult, check_concurrent, read_file, run_command, write_file }
+import ./seen { Seen }
 
 const salon = """
   title Sam's <first> cut & dry
@@ -27,6 +28,7 @@ test "draw saves the pages, and says what it left out" with scenarios {
 
     expect page(1).contains("Cape on") and page(1).contains("Home time")
     expect ["wash", "towel", "dryer"].all(word => not page(1).lower_ascii().contains(word))
+    expect seen.cards([Seen(page(1))]).map(card => card.symbols[0].name) == ["cape", "home"]
     expect page(1).contains("&lt;first&gt; cut &amp; dry")
   })
 }
@@ -75,6 +77,7 @@ test "two runs that save to one folder don't mix their pages" with scenarios {
 test "pictures prints the catalog" with scenarios {
   scenarios.run(main, autostart: false, () => {
     expect run_command("pictures").stdout == pictures.catalog()
+    expect pictures.catalog().bytes == seen.approved_catalog
     expect run_command("--help").stdout.contains("usage")
   })
 }

@@ -103,6 +103,15 @@ pub fn expect_nothing_covered(page: Seen) {
   }
 }
 
+// A card has one picture, which is square, on the card, and at least half as wide as it.
+pub fn expect_legible(card: Thing) {
+  [symbol] = card.symbols else panic("a card has {card.symbols.size} pictures")
+  expect card.left < symbol.left and symbol.right < card.right
+  expect card.top < symbol.top and symbol.bottom < card.bottom
+  expect symbol.right - symbol.left == symbol.bottom - symbol.top
+  expect 2 * (symbol.right - symbol.left) >= card.right - card.left
+}
+
 // Every arrow can be seen and points along its road, and every row has one.
 pub fn expect_arrows(page: Seen) {
   all = page.lines.flat_map(line => stretches(line))

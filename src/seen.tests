@@ -6,6 +6,9 @@ pub data Spot { x: Int, y: Int }
 // A curve is replaced by a few short lines.
 pub data Line { spots: List<Spot>, is_side: Bool }
 
+// `name` is what golden/pictures.svg calls these shapes.
+pub data Symbol { name: Text, left: Int, top: Int, right: Int, bottom: Int }
+
 // A card or a sign. `kind` is "step", "pause" or "sign".
 pub data Thing {
   kind: Text,
@@ -14,6 +17,7 @@ pub data Thing {
   right: Int,
   bottom: Int,
   words: Text,
+  symbols: List<Symbol>,
   check_boxes: Int,
 }
 
@@ -45,6 +49,9 @@ pub fn Seen.new(svg: Str) -> Seen {
   }
 
   things = svg.split_text("<g><").list()[1..].map(rest => thing_of(rest.cut_text("</g>\n").0))
+
+  // Every picture but the page itself is on a card, where the tests will look at it.
+  expect svg.count("<svg") == 1 + things.sum(thing => thing.symbols.size)
 
   // Each text has an x, a y and a size. The title's is the largest, and the page's number is last.
   texts = svg.split_text("<text").list()[1..].map(text => numbers(text.cut('>').0))
@@ -101,7 +108,26 @@ fn thing_of(group: Str) -> Thing {
   texts = group.split_text("</text>").list()
   words = texts[..texts.size - 1].map(text => text.cut_last('>').1 else "").join(" ")
   check_boxes = group.count("class=\"check\"")
-  Thing { kind, left, top, right: x + width, bottom: y + height, words, check_boxes }
+  symbols = group.split_text("<svg").list()[1..].map(rest => symbol_of(rest))
+  Thing { kind, left, top, right: x + width, bottom: y + height, words, symbols, check_boxes }
+}
+
+// This copy of the catalog was checked by eye. If you redraw a picture, save it again and look.
+pub const approved_catalog: [u8] = embed "golden/pictures.svg"
+
+// A picture is known by all that follows its position and size, and the catalog has its name next.
+fn symbol_of(element: Str) -> Symbol {
+  look = element.cut_text("</svg>").0.cut_text(" viewBox=").1 else panic("no viewBox")
+  label = approved_catalog.cut_bytes("{look}</svg><text").1 else panic("an unknown picture")
+  name = label.cut('<').0.cut('>').1?.utf8() else panic("a picture has no name")
+  [x, y, width, height] = ["x", "y", "width", "height"].flat_map(
+    each => numbers(attribute(element, each))
+  ) else panic("four")
+  Symbol { name, left: x, top: y, right: x + width, bottom: y + height }
+}
+
+pub fn cards(pages: [Seen]) -> List<Thing> {
+  pages.flat_map(page => page.things.filter(thing => thing.kind != "sign"))
 }
 
 pub fn Line.first(self) -> Spot { @spots[0] }
@@ -118,9 +144,10 @@ pub fn Thing.is_met_at(self, spot: Spot) -> Bool {
 
 fn Thing.far_side(self, spot: Spot) -> Spot { Spot { x: @left + @right - spot.x, y: spot.y } }
 
+pub fn Thing.name(self) -> Str { @words.cut(' ').0 }
+
 fn Thing.label(self) -> Text {
-  name = @words.cut(' ').0
-  if @kind == "pause" { "break:{name}" } else { name }
+  if @kind == "pause" { "break:{@name()}" } else { @name() }
 }
 
 type Finger {
@@ -137,9 +164,8 @@ pub fn follow(pages: [Seen]) -> Set<Text> {
 
   // Nothing is drawn that's off the path, and nothing is drawn twice.
   expect finger.walked.size == pages.sum(page => page.lines.size)
-  cards = pages.flat_map(page => page.things.filter(thing => thing.kind != "sign"))
   met = Set.of(finger.moves.map(move => "{move.cut(' ').0}"))
-  expect (cards.map(card => card.label()) + ["start"]).sorted() == met.keys().sorted()
+  expect (cards(pages).map(card => card.label()) + ["start"]).sorted() == met.keys().sorted()
   finger.moves
 }
 

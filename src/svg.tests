@@ -3,6 +3,7 @@ import random
 import ./made_up { MadeUp }
 import ./measures
 import ./pages { Across, Paper }
+import ./pictures { Picture }
 import ./seen { Seen }
 import ./skipping
 import ./visit
@@ -44,4 +45,30 @@ test "nothing crosses or is covered, and arrows show the way" (
     measures.expect_nothing_covered(drawn)
     measures.expect_arrows(drawn)
   }
+}
+
+test "every card shows its own picture, and never one that's skipped" (seed: u32) {
+  var rng = random.new(seed)
+  made = MadeUp(edit rng)
+  if made.moves() is none { return }
+
+  for shown in seen.cards(draw(made.file(edit rng), :a3, 4)) {
+    measures.expect_legible(shown)
+    expect shown.symbols[0].name == made.stop_named(shown.name()).picture
+    expect not made.is_skipped(shown.symbols[0].name)
+  }
+}
+
+fn pictures_drawn(file: Str) -> List<Text> {
+  seen.cards(draw(file, :a3, 4)).flat_map(shown => shown.symbols.map(symbol => symbol.name))
+}
+
+test "any picture can be on a step or a break, by its name or by choice" {
+  name = each(Picture.all).name
+  expect pictures_drawn("step {name}: a\nbreak b, picture {name}: b") == [name, name]
+  expect pictures_drawn("break {name}: a\nstep b, picture {name}: b") == [name, name]
+}
+
+test "a chosen picture wins over a name, and a break with neither shows pause" {
+  expect pictures_drawn("step clippers, picture comb: a\nbreak wiggle: b") == ["comb", "pause"]
 }
