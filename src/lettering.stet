@@ -24,13 +24,20 @@ fn text_width(text: Str) -> Int {
 fn letter_width(letter: Str) -> Int {
   if unicode.display_width(letter) > 1 { return 1300 }  // Emoji are the widest of these.
 
-  // An accent adds no width, so this looks at the letter that's under it.
-  base = unicode.nfd(letter).char_list()[0]
+  // An accent adds no width, so this looks at the letter that's under it. But ď, ľ and ť have
+  // theirs beside them.
+  parts = unicode.nfd(letter).char_list()
+  if parts is ['d' | 'l' | 't', '\u{30c}', ..] { return 720 }
+
+  base = parts[0]
   match base {
     ' ' | 'i' | 'j' | 'l' | 'I' | '.' | ',' | '\'' | '’' => 280
     'f' | 'r' | 't' | '-' | '!' | ':' | ';' | '(' | ')' => 390
     'a' | 'c' | 'e' | 'k' | 's' | 'v' | 'x' | 'y' | 'z' | '0'..='9' => 560
     'm' | 'M' | 'W' | '@' | '%' => 980
+    'æ' | 'œ' | 'ω' | 'ф' | 'ш' | 'щ' | 'ы' | 'ю' | 'љ' | 'њ' => 980
+    'Ш' | 'Щ' | 'Ю' | 'Љ' | 'Њ' | '№' => 1120
+    'π' | 'ψ' | 'м' | 'ъ' => 780
     'A'..='Z' | 'w' | '&' => 780
     '!'..='~' => 615
     else => if unicode.is_lower(base) { 720 } else { em }

@@ -3,15 +3,33 @@
 import random
 
 // A stop's name is also the first of its words, so it can be found on a page.
-pub data Stop { name: Text, picture: Text, is_break: Bool, needs: List<Text> = [] }
+pub data Stop { name: Text, picture: Text, words: Text, is_break: Bool, needs: List<Text> = [] }
 type Item = stop(Int) | choice(List<List<Item>>)
 
-pub type MadeUp { stops: List<Stop> = [], items: List<Item> = [], skips: List<Text> = [] }
+pub type MadeUp {
+  pub title: Text,
+  stops: List<Stop> = [],
+  items: List<Item> = [],
+  skips: List<Text> = [],
+}
 
 const pictures: List<Text> = ["comb", "wash", "cape", "toy", "gel", "book", "ball", "dryer", "pay"]
 
+const vocabulary: List<Text> = [
+  "I", "and", "then", "Sam's", "snip,", "snip:", "#1", "<b>", "&amp;", "\"Mum\"", "hairdresser",
+  "WOW!", "Mmmmmmmmmmmmmmmmmm", "Haarschneidemaschine", "sœur", "café", "шампунь",
+]
+
+// Each word has a space before it.
+fn make_words(edit rng: random.Rng, count: Int) -> Text {
+  var words = ""
+  for _ in 0..count { words.add(" {vocabulary[rng.below(vocabulary.size)]}") }
+  words
+}
+
 pub fn MadeUp.new(edit rng: random.Rng) -> MadeUp {
-  var made = MadeUp {}
+  title_size = rng.below(2) * rng.below(20)
+  var made = MadeUp { title: "My{make_words(edit rng, title_size)}" }
   items = made.make_items(edit rng, count: 1 + rng.below(14), depth: 0)
   made.items = items
 
@@ -44,32 +62,32 @@ fn MadeUp.make_items(edit self, edit rng: random.Rng, count: Int, depth: Int) ->
       is_break = index != not_a_break and rng.below(3) == 0
       picture = pictures[rng.below(pictures.size)]
       items.push(:stop(@stops.size))
-      @stops.push(Stop { name: "n{@stops.size}", picture, is_break })
+      name = "n{@stops.size}"
+      size = if rng.below(6) == 0 { rng.below(32) } else { 2 }
+      @stops.push(Stop { name, picture, words: name + make_words(edit rng, size), is_break })
     }
   }
 
   items
 }
 
-pub fn MadeUp.file(self, edit rng: random.Rng) -> Text {
-  title = "title My{" haircut".repeat(rng.below(2) * rng.below(20))}\n"
-  title + @lines(@items, edit rng) + @skips.map(skip => "skip {skip}\n").join("")
+pub fn MadeUp.file(self) -> Text {
+  "title {@title}\n" + @lines(@items) + @skips.map(skip => "skip {skip}\n").join("")
 }
 
-fn MadeUp.lines(self, items: [Item], edit rng: random.Rng) -> Text {
+fn MadeUp.lines(self, items: [Item]) -> Text {
   var text = ""
   for item in items {
     match item {
       :stop(index) => {
-        Stop { name, picture, is_break, needs } = @stops[index]
+        Stop { name, picture, words, is_break, needs } = @stops[index]
         details = ", picture {picture}" + needs.map(need => ", needs {need}").join("")
-        more_words = " and then".repeat(if rng.below(6) == 0 { rng.below(16) } else { 1 })
-        text.add("{if is_break { "break" } else { "step" }} {name}{details}: {name}{more_words}\n")
+        text.add("{if is_break { "break" } else { "step" }} {name}{details}: {words}\n")
       }
       :choice(options) => {
         for index, option in options {
           text.add(if index == 0 { "choice\n" } else { "or\n" })
-          text.add(@lines(option, edit rng))
+          text.add(@lines(option))
         }
 
         text.add("end\n")

@@ -1,6 +1,7 @@
 // Measures pages that were read back from their SVG, for things that run into each other and for
 // arrows that are missing or point the wrong way.
-import ./seen { Line, Seen, Spot, Thing }
+import ./arial
+import ./seen { Area, Label, Line, Seen, Spot, Symbol, Thing }
 
 data Stretch { from: Spot, to: Spot }
 
@@ -103,13 +104,64 @@ pub fn expect_nothing_covered(page: Seen) {
   }
 }
 
-// A card has one picture, which is square, on the card, and at least half as wide as it.
+fn area_of(label: Label) -> Area {
+  half = arial.width(label.text, label.size).ceil_div(2)
+  Area {
+    left: label.at.x - half,
+    top: label.at.y - arial.ascent(label.size),
+    right: label.at.x + half,
+    bottom: label.at.y + arial.descent(label.size),
+  }
+}
+
+// The areas are inside `whole`, and each is below the one before.
+fn expect_stacked(areas: [Area], whole: Area) {
+  for at, area in areas {
+    expect whole.left < area.left and area.right < whole.right
+    expect whole.top < area.top and area.bottom < whole.bottom
+    expect at == 0 or areas[at - 1].bottom <= area.top
+  }
+}
+
+// A card has one large, square picture, then its words, and then a check box if it's a step.
 pub fn expect_legible(card: Thing) {
-  [symbol] = card.symbols else panic("a card has {card.symbols.size} pictures")
-  expect card.left < symbol.left and symbol.right < card.right
-  expect card.top < symbol.top and symbol.bottom < card.bottom
-  expect symbol.right - symbol.left == symbol.bottom - symbol.top
-  expect 2 * (symbol.right - symbol.left) >= card.right - card.left
+  [Symbol { area: picture, .. }] = card.symbols else panic("a card has one picture")
+  expect picture.right - picture.left == picture.bottom - picture.top
+  expect 2 * (picture.right - picture.left) >= card.right - card.left
+  expect card.labels.all(label => label.size >= 18)
+  expect card.check_boxes.size == if card.kind == "step" { 1 } else { 0 }
+
+  // The card's outline reaches 2 units into it.
+  inside = Area {
+    left: card.left + 2,
+    top: card.top + 2,
+    right: card.right - 2,
+    bottom: card.bottom - 2,
+  }
+
+  expect_stacked([picture] + card.labels.map(label => area_of(label)) + card.check_boxes, inside)
+}
+
+pub fn expect_title_fits(page: Seen) {
+  whole = Area { left: 20, top: 20, right: page.width - 20, bottom: page.title_bottom }
+  expect_stacked(page.title.map(label => area_of(label)), whole)
+}
+
+// The labels are all of the words, in order, and nothing else. One only ends inside a word if that
+// word would take more than half of `room`.
+pub fn expect_words(labels: [Label], words: Str, room: Int) {
+  var rest = words
+  for label in labels {
+    after = rest.strip_prefix(label.text) else panic("found \"{label.text}\" for \"{rest}\"")
+    if not after.is_empty() and not after.starts_with(" ") {
+      start = words[..words.size - after.size].split(' ').last() else ""
+      expect 2 * arial.width(start + after.cut(' ').0, label.size) > room
+    }
+
+    rest = after.trim_start()
+  }
+
+  expect rest == ""
 }
 
 // Every arrow can be seen and points along its road, and every row has one.

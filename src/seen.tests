@@ -6,8 +6,13 @@ pub data Spot { x: Int, y: Int }
 // A curve is replaced by a few short lines.
 pub data Line { spots: List<Spot>, is_side: Bool }
 
+pub data Area { left: Int, top: Int, right: Int, bottom: Int }
+
+// A line of text. `at` is the middle of its baseline.
+pub data Label { text: Text, at: Spot, size: Int }
+
 // `name` is what golden/pictures.svg calls these shapes.
-pub data Symbol { name: Text, left: Int, top: Int, right: Int, bottom: Int }
+pub data Symbol { name: Text, area: Area }
 
 // A card or a sign. `kind` is "step", "pause" or "sign".
 pub data Thing {
@@ -17,14 +22,16 @@ pub data Thing {
   right: Int,
   bottom: Int,
   words: Text,
+  labels: List<Label>,
   symbols: List<Symbol>,
-  check_boxes: Int,
+  check_boxes: List<Area>,
 }
 
 pub data Arrow { at: Spot, degrees: Int }
 
 pub data Seen {
   width: Int,
+  title: List<Label>,
   title_bottom: Int,
   footer_top: Int,
   lines: List<Line>,
@@ -53,13 +60,17 @@ pub fn Seen.new(svg: Str) -> Seen {
   // Every picture but the page itself is on a card, where the tests will look at it.
   expect svg.count("<svg") == 1 + things.sum(thing => thing.symbols.size)
 
-  // Each text has an x, a y and a size. The title's is the largest, and the page's number is last.
-  texts = svg.split_text("<text").list()[1..].map(text => numbers(text.cut('>').0))
-  title_bottom = (texts.last_where(text => text[2] >= 40) else panic("no title"))[1] + 12
-  footer = texts[texts.size - 1]
-  expect footer[1] < height
+  // Labels are measured as centered, bold Arial. The title's are the largest, and the page's number
+  // is last.
+  expect attribute(svg, "text-anchor") == "middle" and attribute(svg, "font-weight") == "bold"
+  expect attribute(svg, "font-family").starts_with("Arial,")
+  labels = labels_of(svg)
+  title = labels.filter(label => label.size >= 40)
+  title_bottom = (title.last() else panic("no title")).at.y + 12
+  footer = labels[labels.size - 1]
+  expect footer.at.y < height
 
-  Seen { width, title_bottom, footer_top: footer[1] - footer[2], lines, things, arrows }
+  Seen { width, title, title_bottom, footer_top: footer.at.y - footer.size, lines, things, arrows }
 }
 
 fn attribute(element: Str, name: Str) -> Str {
@@ -97,19 +108,51 @@ fn spots_of(data: Str) -> List<Spot> {
 
 fn thing_of(group: Str) -> Thing {
   kind = attribute(group, "class")
-  names: List<Text> = if kind == "sign" {
-    ["cx", "cy", "r", "r"]
+  Area { left, top, right, bottom } = if kind == "sign" {
+    circle_area(group)
   } else {
-    ["x", "y", "width", "height"]
+    rectangle_area(group)
   }
 
-  [x, y, width, height] = names.flat_map(name => numbers(attribute(group, name))) else panic("four")
-  (left, top) = if kind == "sign" { (x - width, y - height) } else { (x, y) }
-  texts = group.split_text("</text>").list()
-  words = texts[..texts.size - 1].map(text => text.cut_last('>').1 else "").join(" ")
-  check_boxes = group.count("class=\"check\"")
+  labels = labels_of(group)
+  words = labels.map(label => label.text).join(" ")
   symbols = group.split_text("<svg").list()[1..].map(rest => symbol_of(rest))
-  Thing { kind, left, top, right: x + width, bottom: y + height, words, symbols, check_boxes }
+  check_boxes = group.split_text("class=\"check\"").list()[1..].map(rest => rectangle_area(rest))
+  Thing { kind, left, top, right, bottom, words, labels, symbols, check_boxes }
+}
+
+fn number(element: Str, name: Str) -> Int {
+  attribute(element, name).to_int() else panic("{name} isn't a number")
+}
+
+fn rectangle_area(element: Str) -> Area {
+  (left, top) = (number(element, "x"), number(element, "y"))
+  (width, height) = (number(element, "width"), number(element, "height"))
+  Area { left, top, right: left + width, bottom: top + height }
+}
+
+fn circle_area(element: Str) -> Area {
+  (x, y, radius) = (number(element, "cx"), number(element, "cy"), number(element, "r"))
+  Area { left: x - radius, top: y - radius, right: x + radius, bottom: y + radius }
+}
+
+// The "&" comes last, so that it can't begin another of these.
+const escapes: List<(Text, Text)> = [
+  ("&lt;", "<"),
+  ("&gt;", ">"),
+  ("&quot;", "\""),
+  ("&#39;", "'"),
+  ("&amp;", "&"),
+]
+
+fn labels_of(source: Str) -> List<Label> {
+  source.split_text("<text").list()[1..].map(element => {
+    var text: Text = element.cut_text("</text>").0.cut('>').1 else panic("a tag isn't closed")
+    expect not text.has('<')
+    for (escaped, plain) in escapes { text = text.replace(escaped, plain) }
+    at = Spot { x: number(element, "x"), y: number(element, "y") }
+    Label { text, at, size: number(element, "font-size") }
+  })
 }
 
 // This copy of the catalog was checked by eye. If you redraw a picture, save it again and look.
@@ -120,10 +163,7 @@ fn symbol_of(element: Str) -> Symbol {
   look = element.cut_text("</svg>").0.cut_text(" viewBox=").1 else panic("no viewBox")
   label = approved_catalog.cut_bytes("{look}</svg><text").1 else panic("an unknown picture")
   name = label.cut('<').0.cut('>').1?.utf8() else panic("a picture has no name")
-  [x, y, width, height] = ["x", "y", "width", "height"].flat_map(
-    each => numbers(attribute(element, each))
-  ) else panic("four")
-  Symbol { name, left: x, top: y, right: x + width, bottom: y + height }
+  Symbol { name, area: rectangle_area(element) }
 }
 
 pub fn cards(pages: [Seen]) -> List<Thing> {
@@ -195,7 +235,7 @@ fn Finger.arrive(edit self, pages: [Seen], number: Int, spot: Spot, last: Str, o
   page = pages[number]
   if page.things.first_where(thing => thing.is_met_at(spot)) is some(thing) {
     if thing.kind == "step" {
-      expect thing.check_boxes == 1
+      expect thing.check_boxes.size == 1
       @moves.add("{last} {thing.label()}")
       @leave(pages, number, thing.far_side(spot), thing.label(), open)
     } else if thing.words == "I choose" {

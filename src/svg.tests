@@ -1,5 +1,6 @@
 // These tests check the rules in NOTES.md on the SVG itself, for made-up visits.
 import random
+import ./arial
 import ./made_up { MadeUp }
 import ./measures
 import ./pages { Across, Paper }
@@ -23,7 +24,7 @@ test "the drawn path has every way through the visit, and no other" (
   across = 1 + Int(number) % 6
   var rng = random.new(seed)
   made = MadeUp(edit rng)
-  file = made.file(edit rng)
+  file = made.file()
   if made.moves() is some(moves) {
     expect seen.follow(draw(file, paper, across)) == moves
   } else {
@@ -40,7 +41,7 @@ test "nothing crosses or is covered, and arrows show the way" (
   made = MadeUp(edit rng)
   if made.moves() is none { return }
 
-  for drawn in draw(made.file(edit rng), paper, 1 + Int(number) % 6) {
+  for drawn in draw(made.file(), paper, 1 + Int(number) % 6) {
     measures.expect_no_crossing(drawn)
     measures.expect_nothing_covered(drawn)
     measures.expect_arrows(drawn)
@@ -52,7 +53,7 @@ test "every card shows its own picture, and never one that's skipped" (seed: u32
   made = MadeUp(edit rng)
   if made.moves() is none { return }
 
-  for shown in seen.cards(draw(made.file(edit rng), :a3, 4)) {
+  for shown in seen.cards(draw(made.file(), :a3, 4)) {
     measures.expect_legible(shown)
     expect shown.symbols[0].name == made.stop_named(shown.name()).picture
     expect not made.is_skipped(shown.symbols[0].name)
@@ -71,4 +72,38 @@ test "any picture can be on a step or a break, by its name or by choice" {
 
 test "a chosen picture wins over a name, and a break with neither shows pause" {
   expect pictures_drawn("step clippers, picture comb: a\nbreak wiggle: b") == ["comb", "pause"]
+}
+
+// A title has this much room when one step fits in a row, and gets no more if the page shrinks.
+const narrowest_title = 450
+
+test "every card and title has all of its words, where they can be read" (
+  seed: u32,
+  paper: Paper,
+  number: u8,
+) {
+  var rng = random.new(seed)
+  made = MadeUp(edit rng)
+  if made.moves() is none { return }
+
+  for drawn in draw(made.file(), paper, 1 + Int(number) % 6) {
+    measures.expect_words(drawn.title, made.title, narrowest_title)
+    measures.expect_title_fits(drawn)
+    for shown in seen.cards([drawn]) {
+      words = made.stop_named(shown.name()).words
+      measures.expect_words(shown.labels, words, shown.right - shown.left)
+      measures.expect_legible(shown)
+    }
+  }
+}
+
+test "a line that's all one letter stays inside its card" {
+  for letter in arial.letters() {
+    if letter == ' ' { continue }
+    words = "{letter}".repeat(30)
+    for shown in seen.cards(draw("step comb: {words}\nbreak toy: {words}", :a3, 4)) {
+      measures.expect_words(shown.labels, words, shown.right - shown.left)
+      measures.expect_legible(shown)
+    }
+  }
 }
