@@ -33,6 +33,36 @@ pub fn plan(path: [Part], skips: [Text]) -> Plan {
 
   claim if succeeds { is_least_closed(result.skipped, stops_in(path), skips) }
 
+  // The breaks are kept too, and all that's kept is in the option that it was written in.
+  claim if succeeds { lines_in(result.path) == lines_left_in(path, result.skipped) }
+
+  // A break that's outside any choice is never lost, unless it's skipped itself.
+  claim if succeeds {
+    every part in path {
+      if part is :pause(stop) and not result.skipped.has(stop.name) { result.path.has(part) }
+    }
+  }
+
+  // With nothing to skip, the visit is just as it was written.
+  claim if succeeds and skips.is_empty() and has_real_choices(path) {
+    lines_in(result.path) == lines_in(path)
+  }
+
+  // The child is never offered a choice of one, or an option with nothing to do.
+  claim if succeeds { has_real_choices(result.path) }
+
+  // A visit is refused if a skip matches nothing or no step would be left, and not otherwise.
+  claim if succeeds {
+    not steps_in(result.path).is_empty() and every name in skips { is_known(name, path) }
+  }
+
+  claim if fails :unknown_skip(name) { skips.has(name) and not is_known(name, path) }
+  claim if fails :no_steps {
+    every names: Set<Text> {
+      if is_closed(names, stops_in(path), skips) { not has_step_left(path, names) }
+    }
+  }
+
   stops = list_stops(path)
 
   // A misspelled skip would otherwise leave in the very thing that the child dreads.
@@ -43,6 +73,13 @@ pub fn plan(path: [Part], skips: [Text]) -> Plan {
   }
 
   skipped = find_skipped(stops, skips)
+  prove if skips.is_empty() and has_real_choices(path) {
+    lines_left_in(path, skipped) == lines_in(path)
+  } by {
+    prove is_closed(Set<Text>(), stops, skips)
+    nothing_struck_out(path, skipped)
+  }
+
   kept = without(path, skipped)
   if not has_step(kept) { fail Refusal.no_steps }
   Plan { path: kept, skipped }
@@ -154,11 +191,18 @@ fn find_dependents(stops: [Stop]) -> Map<Text, Set<Text>> {
 
 fn without(path: [Part], skipped: Set<Text>) -> List<Part> {
   claim is_pruned(result, path, skipped)
+  claim lines_in(result) == lines_left_in(path, skipped)
+  claim has_real_choices(result)
+  claim every part in path {
+    if part is :pause(stop) and not skipped.has(stop.name) { result.has(part) }
+  }
 
   var kept = List<Part>()
   for at, part in path {
     // The prover finds this by itself, but it shows a reader what `pruned_joins` is for.
     invariant is_pruned(kept, path[..at], skipped)
+    invariant lines_in(kept) == lines_left_in(path[..at], skipped)
+    invariant has_real_choices(kept)
 
     more: List<Part> = match part {
       :step(stop) | :pause(stop) => if skipped.has(stop.name) { [] } else { [part] }
@@ -180,8 +224,15 @@ fn choice_without(options: [List<Part>], skipped: Set<Text>) -> List<Part> {
     all_stops(options).has(stop) and not skipped.has(stop.name)
   }
 
+  claim lines_in(result) == choice_lines_left(options, skipped)
+  claim has_real_choices(result)
+
   var left = List<List<Part>>()
   for at, option in options {
+    invariant left.size == options[..at].count(done => has_step_left(done, skipped))
+    invariant option_lines(left) == option_lines_left(options[..at], [:option], skipped)
+    invariant left.flat_map(done => lines_in(done)) == option_lines_left(options[..at], [], skipped)
+    invariant every done in left { not steps_in(done).is_empty() and has_real_choices(done) }
     invariant all_steps(left) == all_steps(options[..at]).filter(step => not skipped.has(step.name))
     invariant every stop in all_stops(left) {
       all_stops(options[..at]).has(stop) and not skipped.has(stop.name)
@@ -200,7 +251,8 @@ fn choice_without(options: [List<Part>], skipped: Set<Text>) -> List<Part> {
 
 // Every option has a step, so a choice counts as one.
 fn has_step(path: [Part]) -> Bool {
-  claim result or steps_in(path).is_empty()
+  proved require has_real_choices(path)
+  claim result == not steps_in(path).is_empty()
 
   path.any(part => part is not :pause(_))
 }
@@ -218,6 +270,10 @@ fn list_stops(path: [Part]) -> List<Stop> {
 
 spec fn is_asked(stop: Stop, skips: [Text]) -> Bool {
   any name in skips { name == stop.name or name == stop.picture.name }
+}
+
+spec fn is_known(name: Text, path: [Part]) -> Bool {
+  any stop in stops_in(path) { name == stop.name or name == stop.picture.name }
 }
 
 // Says whether `names` has each stop that was asked for, and each stop that needs one of `names`.
@@ -254,6 +310,67 @@ spec fn steps_of(part: Part) -> List<Stop> {
   }
 }
 
+spec fn has_step_left(path: [Part], skipped: Set<Text>) -> Bool {
+  any step in steps_in(path) { not skipped.has(step.name) }
+}
+
+spec fn has_real_choices(path: [Part]) -> Bool {
+  every part in path {
+    if part is :choice(options) {
+      options.size >= 2
+        and every option in options { not steps_in(option).is_empty() and has_real_choices(option) }
+    }
+  }
+}
+
+// A path is written out as these, much as in its file, so no two paths have the same lines.
+spec type Line = step(Stop) | pause(Stop) | choice | option | end
+
+spec fn lines_in(path: [Part]) -> List<Line> { path.flat_map(part => lines_of(part)) }
+
+spec fn lines_of(part: Part) -> List<Line> {
+  match part {
+    :step(stop) => [:step(stop)]
+    :pause(stop) => [:pause(stop)]
+    :choice(options) => [Line.choice] + option_lines(options) + [Line.end]
+  }
+}
+
+spec fn option_lines(options: [List<Part>]) -> List<Line> {
+  options.flat_map(option => [Line.option] + lines_in(option))
+}
+
+// These are the lines that should be left once the stops in `skipped` are struck out.
+spec fn lines_left_in(path: [Part], skipped: Set<Text>) -> List<Line> {
+  path.flat_map(part => lines_left_of(part, skipped))
+}
+
+spec fn lines_left_of(part: Part, skipped: Set<Text>) -> List<Line> {
+  match part {
+    :step(stop) | :pause(stop) => if skipped.has(stop.name) { [] } else { lines_of(part) }
+    :choice(options) => choice_lines_left(options, skipped)
+  }
+}
+
+// A choice stays a choice while two of its options have a step left.
+spec fn choice_lines_left(options: [List<Part>], skipped: Set<Text>) -> List<Line> {
+  if options.count(option => has_step_left(option, skipped)) >= 2 {
+    [Line.choice] + option_lines_left(options, [:option], skipped) + [Line.end]
+  } else {
+    option_lines_left(options, [], skipped)
+  }
+}
+
+spec fn option_lines_left(
+  options: [List<Part>],
+  heading: [Line],
+  skipped: Set<Text>,
+) -> List<Line> {
+  options.flat_map(option => {
+    if has_step_left(option, skipped) { heading + lines_left_in(option, skipped) } else { [] }
+  })
+}
+
 spec fn links(dependents: Map<Text, Set<Text>>, need: Text, name: Text) -> Bool {
   dependents.get(need) is some(names) and names.has(name)
 }
@@ -266,4 +383,20 @@ spec fn is_pruned(kept: [Part], path: [Part], skipped: Set<Text>) -> Bool {
 proof fn pruned_joins(kept: [Part], path: [Part], more: [Part], rest: [Part], skipped: Set<Text>) {
   require is_pruned(kept, path, skipped), is_pruned(more, rest, skipped)
   claim is_pruned(kept + more, path + rest, skipped)
+}
+
+proof fn nothing_struck_out(path: [Part], skipped: Set<Text>) {
+  require has_real_choices(path), every name: Text { not skipped.has(name) }
+  claim lines_left_in(path, skipped) == lines_in(path)
+
+  prove every part in path { lines_left_of(part, skipped) == lines_of(part) } by {
+    if part is :choice(options) {
+      prove every option in options { lines_left_in(option, skipped) == lines_in(option) } by {
+        nothing_struck_out(option, skipped)
+      }
+
+      prove every option in options { has_step_left(option, skipped) }
+      prove option_lines_left(options, [:option], skipped) == option_lines(options)
+    }
+  }
 }
