@@ -39,6 +39,21 @@ fn main() -> u8 {
 }
 
 fn draw(file: Path, settings: Draw) -> u8 {
+  // What's saved is laid out from what skipping left, with the file's skips and the command's.
+  claim before saving.save(_, booklet) {
+    last pages.lay_out returned laid_out and identical(laid_out, booklet)
+  }
+
+  claim before pages.lay_out(_, path, _, _) {
+    last skipping.plan returned made and identical(made.path, path)
+  }
+
+  claim before skipping.plan(path, skips) {
+    last visit.parse returned read
+      and identical(read.path, path)
+      and identical(skips, read.skips + settings.skips.map(skip => visit.name_key(skip)))
+  }
+
   text = io.read_text(file) catch e { return io.report(2, "haircut-path: {e}") }
   written = visit.parse(text) catch e { return io.report(1, "haircut-path: {e}") }
   skips = written.skips + settings.skips.map(skip => visit.name_key(skip))
