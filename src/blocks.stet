@@ -1,11 +1,24 @@
 // Draws each part of a path in a box of its own. Boxes are only ever put side by side or one above
 // another, with roads in the gaps, which is why no two roads cross.
-import ./drawing { Card, CardKind, Drawing, Mark, Road, point, sign_radius }
+import ./drawing { Card, CardKind, Drawing, Mark, Point, Road, point, sign_radius, spot }
+import ./routes {
+  are_in_order, includes, is_lane, is_loop, leads, link, link_of, links, passes, path_carries_over,
+}
 import ./visit { Part, Stop, all_stops, stops_in, stops_of }
 
 // The path comes in at (0, 0) and leaves at (width, 0). The box reaches `above` and `below` that
-// line.
-pub data Block { width: Int, above: Int, below: Int, drawing: Drawing }
+// line. `path` is the part of the visit that it shows.
+pub type Block {
+  pub readonly width: Int,
+  pub readonly above: Int,
+  pub readonly below: Int,
+  pub readonly drawing: Drawing,
+  pub readonly path: ProofOnly<List<Part>>,
+}
+  // Its roads lead from one side to the other, through every part of its path.
+  claim @width > 0 and leads(@drawing, spot(0, 0), @path, spot(@width, 0))
+
+pub spec fn path_of(blocks: [Block]) -> List<Part> { blocks.flat_map(block => block.path) }
 
 pub spec fn stops_on(blocks: [Block]) -> List<Stop> {
   blocks.flat_map(block => block.drawing.stops())
@@ -29,12 +42,14 @@ const min_fan = 66
 // Returns a block for each part of the path.
 pub fn of_path(path: [Part]) -> List<Block> {
   claim stops_on(result) == stops_in(path)
+  claim path_of(result) == path
 
   path.map(part => of_part(part))
 }
 
 fn of_part(part: Part) -> Block {
   claim result.drawing.stops() == stops_of(part)
+  claim result.path == [part]
 
   match part {
     :step(stop) => step_block(stop)
@@ -47,11 +62,19 @@ fn step_block(stop: Stop) -> Block {
   width = CardKind.step.width
   card = Card { ..Card(:step, stop), at: point(width / 2, -step_above) }
   below = card.height() - step_above
-  Block { width, above: step_above, below, drawing: Drawing { cards: [card] } }
+  Block {
+    width,
+    above: step_above,
+    below,
+    drawing: Drawing { cards: [card] },
+    path: proof_only([:step(stop)]),
+  }
 }
 
 // The path goes straight on, and a loop above it leaves from its middle and comes back there.
 fn break_block(stop: Stop) -> Block {
+  claim result.path == [:pause(stop)] and result.drawing.stops() == [stop]
+
   here = point(loop_width / 2, 0)
   var card = Card(:pause, stop)
   above = loop_card_rise + card.height()
@@ -72,18 +95,28 @@ fn break_block(stop: Stop) -> Block {
   ]
 
   drawing = Drawing { roads, cards: [card], marks: [Mark { at: here, kind: :break_point }] }
-  Block { width: loop_width, above, below: sign_radius, drawing }
+  prove is_loop(
+    drawing,
+    spot(0, 0),
+    links(drawing)[1],
+    stop,
+    links(drawing)[2],
+    spot(loop_width, 0),
+  )
+  Block { width: loop_width, above, below: sign_radius, drawing, path: proof_only([:pause(stop)]) }
 }
 
 // Each option is a lane. Roads fan out to the lanes from a sign, and back in to where the block
 // ends.
 fn choice_block(options: [List<Part>]) -> Block {
   claim result.drawing.stops() == all_stops(options)
+  claim result.path == [:choice(options)]
 
   var option_blocks = List<List<Block>>()
   for index, option in options {
     invariant option_blocks.size == index
     invariant every at in 0..index { stops_on(option_blocks[at]) == stops_in(options[at]) }
+    invariant every at in 0..index { path_of(option_blocks[at]) == options[at] }
 
     option_blocks.push(of_path(option))
   }
@@ -111,6 +144,12 @@ fn choice_block(options: [List<Part>]) -> Block {
   var top = -above
   for index, lane in lanes {
     invariant drawing.stops() == stops_on(lanes[..index])
+    invariant routes.has_sign(drawing, spot(0, 0), :choose, fork.spot())
+    invariant every option in options[..index] {
+      routes.has_lane(drawing, spot(0, 0), option, join.spot())
+    }
+
+    spec before = drawing
 
     if index > 0 {
       at = point(lanes_left + lanes_width / 2, top - lane_gap / 2)
@@ -119,13 +158,46 @@ fn choice_block(options: [List<Part>]) -> Block {
 
     y = top + lane.above
     left = lanes_left + (lanes_width - lane.width) / 2
-    drawing.roads.push(Road { points: [fork, point(fork.x + fan, y), point(left, y)] })
-    drawing.add(lane.drawing, point(left, y))
-    drawing.roads.push(Road { points: [point(left + lane.width, y), point(join.x - fan, y), join] })
+    add_lane(edit drawing, Fans { fork, join, width: fan }, lane, point(left, y))
+    proof routes.lanes_carry_over(drawing, before, options[..index], join.spot())
     top = y + lane.below + lane_gap
   }
 
-  Block { width: join.x, above, below: height - above, drawing }
+  Block {
+    width: join.x,
+    above,
+    below: height - above,
+    drawing,
+    path: proof_only([:choice(options)]),
+  }
+}
+
+// A choice's roads take `width` to spread out from `fork`, and as much to come back in to `join`.
+type Fans { fork: Point, join: Point, width: Int }
+
+// Adds a lane that begins at `at`, with the roads that lead to it and from it.
+fn add_lane(edit drawing: Drawing, fans: Fans, lane: Block, at: Point) {
+  proved require routes.has_sign(drawing, spot(0, 0), :choose, fans.fork.spot())
+  proved require fans.width > 0 and fans.fork.x > 0
+  proved require fans.fork.x + fans.width < at.x and at.x + lane.width < fans.join.x - fans.width
+  claim drawing.stops() == (old drawing).stops() + lane.drawing.stops()
+  claim includes(drawing, old drawing, spot(0, 0), :right)
+  claim routes.has_lane(drawing, spot(0, 0), lane.path, fans.join.spot())
+
+  Fans { fork, join, width } = fans
+  exit = point(at.x + lane.width, at.y)
+  drawing.add_road(Road { points: [fork, point(fork.x + width, at.y), at] })
+  drawing.add(lane.drawing, at)
+  drawing.add_road(Road { points: [exit, point(join.x - width, at.y), join] })
+
+  proof {
+    out = link(fork.spot(), :onward, at.spot())
+    back = link(exit.spot(), :onward, join.spot())
+    prove links(drawing).has(out) and links(drawing).has(back)
+    prove is_lane(drawing, spot(0, 0), out, back, join.spot())
+    path_carries_over(drawing, lane.drawing, at.spot(), :right, lane.path, lane.path.size)
+    prove leads(drawing, at.spot(), lane.path, exit.spot())
+  }
 }
 
 fn natural_width(blocks: [Block]) -> Int { blocks.sum(block => block.width + min_gap) - min_gap }
@@ -133,25 +205,63 @@ fn natural_width(blocks: [Block]) -> Int { blocks.sum(block => block.width + min
 // Joins blocks into one. The room that's to spare is shared out between them and at both ends, so
 // the result is meant to be centered in `room`.
 pub fn spread(blocks: [Block], room: Int) -> Block {
-  require natural_width(blocks) <= room
+  require not blocks.is_empty(), natural_width(blocks) <= room
   claim result.drawing.stops() == stops_on(blocks)
+  claim result.path == path_of(blocks) and result.width <= room
 
   gap = min_gap + (room - natural_width(blocks)) / (blocks.size + 1)
-  var joined = Block { width: 0, above: 0, below: 0, drawing: Drawing {} }
-  for index, block in blocks {
-    if index > 0 {
-      joined.drawing.roads.push(Road {
-        points: [point(joined.width, 0), point(joined.width + gap, 0)],
-      })
+  proof gaps_fit(blocks, room, gap)
 
-      joined.width += gap
+  var drawing = Drawing {}, width = 0, above = 0, below = 0
+  for index, block in blocks {
+    invariant drawing.stops() == stops_on(blocks[..index])
+    invariant width == max(blocks[..index].sum(done => done.width + gap) - gap, 0)
+    invariant index == 0
+      or (width > 0 and leads(drawing, spot(0, 0), path_of(blocks[..index]), spot(width, 0)))
+
+    spec before = drawing
+    spec exit = spot(width, 0)
+    if index > 0 {
+      drawing.add_road(Road { points: [point(width, 0), point(width + gap, 0)] })
+      width += gap
     }
 
-    joined.drawing.add(block.drawing, point(joined.width, 0))
-    joined.width += block.width
-    joined.above = max(joined.above, block.above)
-    joined.below = max(joined.below, block.below)
+    drawing.add(block.drawing, point(width, 0))
+    proof {
+      path_carries_over(drawing, block.drawing, spot(width, 0), :right, block.path, block.path.size)
+      prove leads(drawing, spot(width, 0), block.path, spot(width + block.width, 0))
+      if index > 0 {
+        done = path_of(blocks[..index])
+        prove includes(drawing, before, spot(0, 0), :right)
+        path_carries_over(drawing, before, spot(0, 0), :right, done, done.size)
+        routes.paths_join(
+          drawing,
+          spot(0, 0),
+          done,
+          link(exit, :onward, spot(width, 0)),
+          block.path,
+          block.path.size,
+          spot(width + block.width, 0),
+        )
+      }
+    }
+
+    width += block.width
+    above = max(above, block.above)
+    below = max(below, block.below)
   }
 
-  joined
+  Block { width, above, below, drawing, path: proof_only(path_of(blocks)) }
+}
+
+proof fn gaps_fit(blocks: [Block], room: Int, gap: Int) {
+  spec spare = room - (blocks.sum(block => block.width + min_gap) - min_gap)
+
+  require blocks.size > 0, spare >= 0, gap == min_gap + spare / (blocks.size + 1)
+
+  claim gap >= min_gap and blocks.sum(block => block.width + gap) - gap <= room
+
+  prove blocks.sum(block => block.width + gap)
+    == blocks.sum(block => block.width) + blocks.size * gap
+  prove (blocks.size + 1) * (gap - min_gap) <= spare
 }

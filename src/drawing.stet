@@ -1,12 +1,13 @@
 // What's on a page, and where. x runs to the right and y runs down, in units that the paper's size
 // then scales.
 import ./lettering
+import ./routes { includes, link_of, links }
 import ./visit { Stop }
 
 pub data Point { x: Int, y: Int }
 
 // The points are in the order that they're walked. A side road is half of a break's loop.
-pub data Road { points: List<Point>, is_side: Bool = false }
+pub data Road { points: List<Point>, is_side: Bool = false } where points.size >= 2
 
 // A step's footer holds its check box. A break may be taken or not, so it has none.
 pub table CardKind | width: Int | picture_size: Int | font_size: Int | min_lines: Int
@@ -56,13 +57,32 @@ pub table Heading | sign: Int {
 // Adds another drawing, with its own origin at `origin`. If it heads left, it's mirrored.
 pub fn Drawing.add(edit self, other: Drawing, origin: Point, heading: Heading = :right) {
   claim @stops() == (old self).stops() + other.stops()
+  claim includes(self, old self, spot(0, 0), :right)
+  claim includes(self, other, origin.spot(), heading)
 
-  for road in other.roads {
-    @roads.push(Road { ..road, points: road.points.map(point => point.placed(origin, heading)) })
+  for at, road in other.roads {
+    invariant links(self)
+      == links(old self)
+        + other.roads[..at].map(done => link_of(done).placed(origin.spot(), heading))
+
+    @roads.push(road.placed(origin, heading))
   }
 
   @cards.append(other.cards.map(card => Card { ..card, at: card.at.placed(origin, heading) }))
   @marks.append(other.marks.map(mark => Mark { ..mark, at: mark.at.placed(origin, heading) }))
+}
+
+pub fn Drawing.add_road(edit self, take road: Road) {
+  claim identical(self, Drawing { ..old self, roads: old @roads + [road] })
+  claim includes(self, old self, spot(0, 0), :right) and links(self).has(link_of(road))
+
+  @roads.push(road)
+}
+
+fn Road.placed(self, origin: Point, heading: Heading) -> Road {
+  claim link_of(result) == link_of(self).placed(origin.spot(), heading)
+
+  Road { ..self, points: @points.map(point => point.placed(origin, heading)) }
 }
 
 pub fn Point.placed(self, origin: Point, heading: Heading) -> Point {
@@ -70,3 +90,13 @@ pub fn Point.placed(self, origin: Point, heading: Heading) -> Point {
 }
 
 pub fn point(x: Int, y: Int) -> Point { Point { x, y } }
+
+// Claims use this in place of a Point, since its numbers can't overflow.
+pub spec data Spot { x: Int, y: Int }
+
+pub spec fn spot(x: Int, y: Int) -> Spot { Spot { x, y } }
+pub spec fn Point.spot(self) -> Spot { spot(@x, @y) }
+
+pub spec fn Spot.placed(self, origin: Spot, heading: Heading) -> Spot {
+  spot(if heading is :right { origin.x + @x } else { origin.x - @x }, origin.y + @y)
+}
