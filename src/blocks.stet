@@ -16,7 +16,8 @@ pub type Block {
   pub readonly path: ProofOnly<List<Part>>,
 }
   // Its roads lead from one side to the other, through every part of its path.
-  claim @width > 0 and leads(@drawing, spot(0, 0), @path, spot(@width, 0))
+  claim @width > 0 and @above >= 0 and @below >= 0
+  claim leads(@drawing, spot(0, 0), @path, spot(@width, 0))
 
 pub spec fn path_of(blocks: [Block]) -> List<Part> { blocks.flat_map(block => block.path) }
 
@@ -127,6 +128,7 @@ fn choice_block(options: [List<Part>]) -> Block {
 
   // The first and last lanes are as far above the path as below it.
   height = lanes.sum(lane => lane.above + lane.below + lane_gap) - lane_gap
+  proof lanes_stack(lanes)
   reach = (height - lanes[0].above - lanes[lanes.size - 1].below) / 2
   above = reach + lanes[0].above
 
@@ -264,4 +266,12 @@ proof fn gaps_fit(blocks: [Block], room: Int, gap: Int) {
   prove blocks.sum(block => block.width + gap)
     == blocks.sum(block => block.width) + blocks.size * gap
   prove (blocks.size + 1) * (gap - min_gap) <= spare
+}
+
+proof fn lanes_stack(lanes: [Block]) {
+  require lanes.size > 0
+  claim lanes.sum(lane => lane.above + lane.below + lane_gap) - lane_gap
+    >= lanes[0].above + lanes[lanes.size - 1].below
+
+  if lanes.size > 1 { lanes_stack(lanes[..lanes.size - 1]) }
 }

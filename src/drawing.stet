@@ -79,6 +79,19 @@ pub fn Drawing.add_road(edit self, take road: Road) {
   @roads.push(road)
 }
 
+pub fn Drawing.add_sign(edit self, sign: Sign, at: Point) {
+  claim identical(self, Drawing {
+    ..old self,
+    marks: old @marks + [Mark { at, kind: :sign(sign) }],
+  })
+
+  claim includes(self, old self, spot(0, 0), :right)
+  claim routes.is_at_sign(self, spot(at.x - sign_radius, at.y), sign)
+  claim routes.is_at_sign(self, spot(at.x + sign_radius, at.y), sign)
+
+  @marks.push(Mark { at, kind: :sign(sign) })
+}
+
 fn Road.placed(self, origin: Point, heading: Heading) -> Road {
   claim link_of(result) == link_of(self).placed(origin.spot(), heading)
 

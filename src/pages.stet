@@ -1,8 +1,9 @@
 // Folds a path into rows that wind down the page, and the rows into pages.
-import ./blocks { Block, min_gap, stops_on }
-import ./drawing { CardKind, Drawing, Heading, Mark, Point, Road, Sign, point, sign_radius }
+import ./blocks { Block, min_gap, path_of, stops_on }
+import ./drawing { CardKind, Drawing, Heading, Point, Road, Sign, point, sign_radius, spot }
 import ./folding { fold }
 import ./lettering
+import ./routes { includes, is_at_sign, leads, link, links, reaches, winds }
 import ./visit { Part, stops_in }
 
 // The sizes are in tenths of a millimeter.
@@ -25,6 +26,8 @@ pub data Booklet {
   percent: Int,
   title: List<Text>,
   pages: List<Drawing>,
+  // For each page, these are the parts of the path in each of its rows.
+  rows: ProofOnly<List<List<List<Part>>>>,
 }
 
 pub const title_size = 48
@@ -43,6 +46,13 @@ pub fn lay_out(title: Str, path: [Part], paper: Paper, across: Across) -> Bookle
 
   // The pages have one card for each step and break, in order, and no other cards.
   claim result.pages.flat_map(page => page.stops()) == stops_in(path)
+
+  // The rows have the whole path, and no choice is split between two of them.
+  claim result.rows.flat_map(sheet => sheet).flat_map(row => row) == path
+
+  // Each page leads through its rows, from the start or the page before, to the finish or the next.
+  claim result.rows.size == result.pages.size
+  claim every at, page in result.pages { is_linked(page, result.rows[at], at, result.pages.size) }
 
   parts = blocks.of_path(path)
 
@@ -65,11 +75,19 @@ pub fn lay_out(title: Str, path: [Part], paper: Paper, across: Across) -> Bookle
   folded = fold(parts, row_room, min_gap, block => block.width)
   rows = folded.map(row => blocks.spread(row, row_room))
   proof rows_keep_stops(folded, rows)
+  prove path_of(rows) == path
+  prove every row in rows { row.width <= row_room }
 
   frame = Frame { width, top, room: height - top - footer_height }
   sheets = fold(rows, frame.room, min_row_gap, row => row.above + row.below)
+  spec sheet_rows = sheets.map(sheet => paths_of(sheet))
+  proof sheets_keep_path(sheets)
+  proof flat_map_same(paths_of(rows), row => row, rows, row => row.path)
+
   var pages = List<Drawing>()
   for index, sheet in sheets {
+    invariant pages.size == index
+    invariant every at, page in pages { is_linked(page, sheet_rows[at], at, sheets.size) }
     invariant pages.flat_map(page => page.stops())
       == stops_on(sheets[..index].flat_map(done => done))
 
@@ -79,13 +97,47 @@ pub fn lay_out(title: Str, path: [Part], paper: Paper, across: Across) -> Bookle
     pages.push(frame.wind(sheet, first, last))
   }
 
-  Booklet { paper, width, height, percent: 100 * usual_width / width, title: title_lines, pages }
+  Booklet {
+    paper,
+    width,
+    height,
+    percent: 100 * usual_width / width,
+    title: title_lines,
+    pages,
+    rows: proof_only(sheet_rows),
+  }
+}
+
+// Says whether the page at index `at` leads through its rows, between the right signs.
+spec fn is_linked(page: Drawing, rows: [List<Part>], at: Int, page_count: Int) -> Bool {
+  first: Sign = if at == 0 { :start } else { :from_page(at) }
+  last: Sign = if at + 1 == page_count { :finish } else { :to_page(at + 2) }
+  winds(page, first, rows, last)
+}
+
+spec fn paths_of(rows: [Block]) -> List<List<Part>> { rows.map(row => row.path) }
+
+proof fn sheets_keep_path(sheets: [List<Block>]) {
+  spec rows = sheets.flat_map(sheet => sheet)
+  spec paths = sheets.map(sheet => paths_of(sheet)).flat_map(sheet => sheet)
+  claim paths == paths_of(rows)
+
+  if sheets.last() is some(last) {
+    earlier = sheets[..sheets.size - 1]
+    sheets_keep_path(earlier)
+    prove rows == earlier.flat_map(sheet => sheet) + last
+    prove sheets.map(sheet => paths_of(sheet))
+      == earlier.map(sheet => paths_of(sheet)) + [paths_of(last)]
+    prove paths_of(rows) == paths_of(earlier.flat_map(sheet => sheet)) + paths_of(last)
+  }
 }
 
 proof fn rows_keep_stops(folded: [List<Block>], rows: [Block]) {
   require rows.size == folded.size
   require every at in 0..rows.size { rows[at].drawing.stops() == stops_on(folded[at]) }
+  require every at in 0..rows.size { rows[at].path == path_of(folded[at]) }
   claim stops_on(rows) == stops_on(folded.flat_map(row => row))
+  claim path_of(rows) == path_of(folded.flat_map(row => row))
 
   if rows.size > 0 {
     last = rows.size - 1
@@ -98,35 +150,66 @@ type Frame { width: Int, top: Int, room: Int }
 
 // Draws a page's rows from one sign to another. Every page starts at its top left, as a book does.
 fn Frame.wind(self, rows: [Block], first: Sign, last: Sign) -> Drawing {
+  proved require every row in rows { row.width <= @width - 2 * side_margin }
   claim result.stops() == stops_on(rows)
+  claim winds(result, first, paths_of(rows), last)
 
   spare = @room - rows.sum(row => row.above + row.below)
   row_gap = (spare / rows.size).clamp(min_row_gap, max_row_gap)
   sign_edge = side_margin - min_gap
 
-  var page = Drawing {}, y = @top + rows[0].above
-  page.marks.push(Mark { at: point(sign_edge - sign_radius, y), kind: :sign(first) })
-  var approach: List<Point> = [point(sign_edge, y)]
+  // `exit` is as far as the path has been drawn.
+  var page = Drawing {}, exit = point(sign_edge, @top + rows[0].above), heading = Heading.right
+  page.add_sign(first, point(sign_edge - sign_radius, exit.y))
   for index, row in rows {
-    // Distances along a row are measured from the edge of the page that it starts at.
-    heading: Heading = if index % 2 == 0 { :right } else { :left }
-    edge = point(if heading is :right { 0 } else { @width }, y)
-    inset = (@width - row.width) / 2
-    entry = point(inset, 0).placed(edge, heading)
-    exit = point(inset + row.width, 0).placed(edge, heading)
-    page.roads.push(Road { points: approach + [entry] })
-    page.add(row.drawing, entry, heading)
-
-    if rows.get(index + 1) is some(next) {
-      turn = point(@width - side_margin + turn_depth, 0).placed(edge, heading)
-      y += row.below + row_gap + next.above
-      approach = [exit, turn, point(turn.x, y)]
+    invariant page.stops() == stops_on(rows[..index])
+    invariant if index == 0 {
+      is_at_sign(page, exit.spot(), first) and exit.x == sign_edge and heading is :right
     } else {
-      end = point(@width - sign_edge, 0).placed(edge, heading)
-      page.roads.push(Road { points: [exit, end] })
-      page.marks.push(Mark { at: point(sign_radius, 0).placed(end, heading), kind: :sign(last) })
+      reaches(page, first, paths_of(rows[..index]), exit.spot())
+        and side_margin <= exit.x <= @width - side_margin
+    }
+
+    spec before = page
+    var approach: List<Point> = [exit], y = exit.y
+    if index > 0 {
+      turn = @along(heading, @width - side_margin + turn_depth, y)
+      y += rows[index - 1].below + row_gap + row.above
+      approach.extend([turn, point(turn.x, y)])
+      heading = if heading is :right { :left } else { :right }
+    }
+
+    inset = (@width - row.width) / 2
+    entry = @along(heading, inset, y)
+    approach.push(entry)
+    spec road = link(exit.spot(), if index == 0 { :onward } else { :turn }, entry.spot())
+    page.add_road(Road { points: approach })
+    prove links(page).has(road)
+    page.add(row.drawing, entry, heading)
+    exit = @along(heading, inset + row.width, y)
+
+    proof {
+      prove includes(page, before, spot(0, 0), :right) and links(page).has(road)
+      routes.rows_carry_over(page, before, first, paths_of(rows[..index]))
+      routes.path_carries_over(page, row.drawing, entry.spot(), heading, row.path, row.path.size)
+      prove leads(page, road.to, row.path, exit.spot())
+      prove paths_of(rows[..index + 1])[..index] == paths_of(rows[..index])
     }
   }
 
+  spec before = page
+  end = @along(heading, @width - sign_edge, exit.y)
+  page.add_road(Road { points: [exit, end] })
+  page.add_sign(last, point(sign_radius, 0).placed(end, heading))
+  proof {
+    prove links(page).has(link(exit.spot(), :onward, end.spot()))
+    routes.rows_carry_over(page, before, first, paths_of(rows))
+  }
+
   page
+}
+
+// Distances along a row are measured from the edge of the page that it starts at.
+fn Frame.along(self, heading: Heading, distance: Int, y: Int) -> Point {
+  point(if heading is :right { distance } else { @width - distance }, y)
 }

@@ -111,6 +111,34 @@ pub spec fn is_loop(
     and links(drawing).has(link(back.to, :onward, to))
 }
 
+// Says whether a page leads from the sign `first`, along each of `rows` in turn, to the sign
+// `last`.
+pub spec fn winds(page: Drawing, first: Sign, rows: [List<Part>], last: Sign) -> Bool {
+  any end in links(page) {
+    end.kind is :onward and reaches(page, first, rows, end.from) and is_at_sign(page, end.to, last)
+  }
+}
+
+// Says whether a page leads from its first sign along `rows`, with a turn down between each two.
+pub spec fn reaches(page: Drawing, first: Sign, rows: [List<Part>], to: Spot) -> Bool {
+  row = rows.last() else return false
+  any approach in links(page) {
+    leads(page, approach.to, row, to)
+      and if rows.size == 1 {
+        approach.kind is :onward and is_at_sign(page, approach.from, first)
+      } else {
+        approach.kind is :turn
+          and approach.from.y < approach.to.y
+          and reaches(page, first, rows[..rows.size - 1], approach.from)
+      }
+  }
+}
+
+pub spec fn is_at_sign(page: Drawing, at: Spot, sign: Sign) -> Bool {
+  has_sign(page, at, sign, spot(at.x + 2 * sign_radius, at.y))
+    or has_sign(page, at, sign, spot(at.x - 2 * sign_radius, at.y))
+}
+
 pub spec fn are_in_order(a: Spot, b: Spot, c: Spot, d: Spot) -> Bool {
   a.x < b.x < c.x < d.x or a.x > b.x > c.x > d.x
 }
@@ -225,5 +253,17 @@ pub proof fn lanes_carry_over(whole: Drawing, piece: Drawing, options: [List<Par
   require every option in options { has_lane(piece, spot(0, 0), option, to) }
   claim every option in options { has_lane(whole, spot(0, 0), option, to) } by {
     path_carries_over(whole, piece, spot(0, 0), :right, option, option.size)
+  }
+}
+
+pub proof fn rows_carry_over(whole: Drawing, piece: Drawing, first: Sign, rows: [List<Part>]) {
+  require includes(whole, piece, spot(0, 0), :right)
+  claim every to: Spot {
+    if reaches(piece, first, rows, to) { reaches(whole, first, rows, to) }
+  }
+
+  if rows.last() is some(row) {
+    rows_carry_over(whole, piece, first, rows[..rows.size - 1])
+    path_carries_over(whole, piece, spot(0, 0), :right, row, row.size)
   }
 }
