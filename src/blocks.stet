@@ -1,6 +1,11 @@
 // Draws each part of a path in a box of its own. Boxes are only ever put side by side or one above
 // another, with roads in the gaps, which is why no two roads cross.
-import ./drawing { Card, CardKind, Drawing, Mark, Point, Road, point, sign_radius, spot }
+part proofs/blocks
+
+import ./crossings { Area, Chart, Stretch, chart, road_chart, stretches_of, two_bends }
+import ./drawing {
+  Card, CardKind, Drawing, Mark, Point, Road, point, sign_radius, spot, straight, bent, Spot,
+}
 import ./routes {
   are_in_order, includes, is_lane, is_loop, leads, link, link_of, links, passes, path_carries_over,
 }
@@ -18,6 +23,12 @@ pub type Block {
   // Its roads lead from one side to the other, through every part of its path.
   claim @width > 0 and @above >= 0 and @below >= 0
   claim leads(@drawing, spot(0, 0), @path, spot(@width, 0))
+  // They cross nothing, and all of its roads and cards are in its box.
+  claim chart(@drawing).is_untangled() and chart(@drawing).is_within(box(@width, @above, @below))
+
+pub spec fn box(width: Int, above: Int, below: Int) -> Area {
+  Area { left: 0, top: -above, right: width, bottom: below }
+}
 
 pub spec fn path_of(blocks: [Block]) -> List<Part> { blocks.flat_map(block => block.path) }
 
@@ -89,13 +100,24 @@ fn break_block(stop: Stop) -> Block {
     point(card.kind.width / 2, card_middle),
   ]
   roads: List<Road> = [
-    Road { points: [point(0, 0), here] },
+    straight(point(0, 0), here),
     Road { points: half_loop.map(each => each.placed(here, :right)), is_side: true },
     Road { points: half_loop.reversed().map(each => each.placed(here, :left)), is_side: true },
-    Road { points: [here, point(loop_width, 0)] },
+    straight(here, point(loop_width, 0)),
   ]
 
   drawing = Drawing { roads, cards: [card], marks: [Mark { at: here, kind: :break_point }] }
+  proof {
+    prove every road in drawing.roads[1..3] { road.points.size == 4 }
+    two_bends(drawing.roads[1])
+    two_bends(drawing.roads[2])
+    prove chart(drawing).stretches
+      == stretches_of(drawing.roads[0])
+        + stretches_of(drawing.roads[1])
+        + stretches_of(drawing.roads[2])
+        + stretches_of(drawing.roads[3])
+  }
+
   prove is_loop(
     drawing,
     spot(0, 0),
@@ -144,6 +166,8 @@ fn choice_block(options: [List<Part>]) -> Block {
 
   var drawing = Drawing { marks: [Mark { at: point(sign_radius, 0), kind: :sign(:choose) }] }
   var top = -above
+  fans = Fans { fork, join, width: fan }
+  spec whole = box(join.x, above, height - above)
   for index, lane in lanes {
     invariant drawing.stops() == stops_on(lanes[..index])
     invariant routes.has_sign(drawing, spot(0, 0), :choose, fork.spot())
@@ -151,7 +175,14 @@ fn choice_block(options: [List<Part>]) -> Block {
       routes.has_lane(drawing, spot(0, 0), option, join.spot())
     }
 
+    invariant top == lanes[..index].sum(done => done.above + done.below + lane_gap) - above
+    invariant chart(drawing).is_untangled() and chart(drawing).is_within(whole)
+    invariant fans.has_room(chart(drawing), top)
+
     spec before = drawing
+    prove -above <= top and top + lane.above + lane.below <= height - above by {
+      lane_fits(lanes, index)
+    }
 
     if index > 0 {
       at = point(lanes_left + lanes_width / 2, top - lane_gap / 2)
@@ -160,8 +191,9 @@ fn choice_block(options: [List<Part>]) -> Block {
 
     y = top + lane.above
     left = lanes_left + (lanes_width - lane.width) / 2
-    add_lane(edit drawing, Fans { fork, join, width: fan }, lane, point(left, y))
+    add_lane(edit drawing, fans, lane, point(left, y))
     proof routes.lanes_carry_over(drawing, before, options[..index], join.spot())
+    proof lane_joins(chart(drawing), chart(before), fans, lane, spot(left, y), whole)
     top = y + lane.below + lane_gap
   }
 
@@ -185,12 +217,13 @@ fn add_lane(edit drawing: Drawing, fans: Fans, lane: Block, at: Point) {
   claim drawing.stops() == (old drawing).stops() + lane.drawing.stops()
   claim includes(drawing, old drawing, spot(0, 0), :right)
   claim routes.has_lane(drawing, spot(0, 0), lane.path, fans.join.spot())
+  claim chart(drawing) == chart(old drawing).plus(fans.lane_chart(lane, at.spot()))
 
   Fans { fork, join, width } = fans
   exit = point(at.x + lane.width, at.y)
-  drawing.add_road(Road { points: [fork, point(fork.x + width, at.y), at] })
+  drawing.add_road(bent(fork, point(fork.x + width, at.y), at))
   drawing.add(lane.drawing, at)
-  drawing.add_road(Road { points: [exit, point(join.x - width, at.y), join] })
+  drawing.add_road(bent(exit, point(join.x - width, at.y), join))
 
   proof {
     out = link(fork.spot(), :onward, at.spot())
@@ -218,35 +251,20 @@ pub fn spread(blocks: [Block], room: Int) -> Block {
   for index, block in blocks {
     invariant drawing.stops() == stops_on(blocks[..index])
     invariant width == max(blocks[..index].sum(done => done.width + gap) - gap, 0)
+    invariant chart(drawing).is_untangled() and chart(drawing).is_within(box(width, above, below))
     invariant index == 0
       or (width > 0 and leads(drawing, spot(0, 0), path_of(blocks[..index]), spot(width, 0)))
 
     spec before = drawing
-    spec exit = spot(width, 0)
+    spec so_far = box(width, above, below)
     if index > 0 {
-      drawing.add_road(Road { points: [point(width, 0), point(width + gap, 0)] })
+      drawing.add_road(straight(point(width, 0), point(width + gap, 0)))
       width += gap
     }
 
     drawing.add(block.drawing, point(width, 0))
-    proof {
-      path_carries_over(drawing, block.drawing, spot(width, 0), :right, block.path, block.path.size)
-      prove leads(drawing, spot(width, 0), block.path, spot(width + block.width, 0))
-      if index > 0 {
-        done = path_of(blocks[..index])
-        prove includes(drawing, before, spot(0, 0), :right)
-        path_carries_over(drawing, before, spot(0, 0), :right, done, done.size)
-        routes.paths_join(
-          drawing,
-          spot(0, 0),
-          done,
-          link(exit, :onward, spot(width, 0)),
-          block.path,
-          block.path.size,
-          spot(width + block.width, 0),
-        )
-      }
-    }
+    proof route_goes_on(drawing, before, path_of(blocks[..index]), so_far.right, width, block)
+    proof row_grows(chart(drawing), chart(before), so_far, width, block)
 
     width += block.width
     above = max(above, block.above)
@@ -254,24 +272,4 @@ pub fn spread(blocks: [Block], room: Int) -> Block {
   }
 
   Block { width, above, below, drawing, path: proof_only(path_of(blocks)) }
-}
-
-proof fn gaps_fit(blocks: [Block], room: Int, gap: Int) {
-  spec spare = room - (blocks.sum(block => block.width + min_gap) - min_gap)
-
-  require blocks.size > 0, spare >= 0, gap == min_gap + spare / (blocks.size + 1)
-
-  claim gap >= min_gap and blocks.sum(block => block.width + gap) - gap <= room
-
-  prove blocks.sum(block => block.width + gap)
-    == blocks.sum(block => block.width) + blocks.size * gap
-  prove (blocks.size + 1) * (gap - min_gap) <= spare
-}
-
-proof fn lanes_stack(lanes: [Block]) {
-  require lanes.size > 0
-  claim lanes.sum(lane => lane.above + lane.below + lane_gap) - lane_gap
-    >= lanes[0].above + lanes[lanes.size - 1].below
-
-  if lanes.size > 1 { lanes_stack(lanes[..lanes.size - 1]) }
 }

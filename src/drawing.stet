@@ -1,5 +1,6 @@
 // What's on a page, and where. x runs to the right and y runs down, in units that the paper's size
 // then scales.
+import ./crossings { chart, road_chart, stretches_of }
 import ./lettering
 import ./routes { includes, link_of, links }
 import ./visit { Stop }
@@ -59,11 +60,16 @@ pub fn Drawing.add(edit self, other: Drawing, origin: Point, heading: Heading = 
   claim @stops() == (old self).stops() + other.stops()
   claim includes(self, old self, spot(0, 0), :right)
   claim includes(self, other, origin.spot(), heading)
+  claim chart(self) == chart(old self).plus(chart(other).placed(origin.spot(), heading))
 
   for at, road in other.roads {
     invariant links(self)
       == links(old self)
         + other.roads[..at].map(done => link_of(done).placed(origin.spot(), heading))
+    invariant chart(self).stretches
+      == chart(old self).stretches + other.roads[..at]
+        .flat_map(done => stretches_of(done))
+        .map(stretch => stretch.placed(origin.spot(), heading))
 
     @roads.push(road.placed(origin, heading))
   }
@@ -75,6 +81,7 @@ pub fn Drawing.add(edit self, other: Drawing, origin: Point, heading: Heading = 
 pub fn Drawing.add_road(edit self, take road: Road) {
   claim identical(self, Drawing { ..old self, roads: old @roads + [road] })
   claim includes(self, old self, spot(0, 0), :right) and links(self).has(link_of(road))
+  claim chart(self) == chart(old self).plus(road_chart(stretches_of(road)))
 
   @roads.push(road)
 }
@@ -94,12 +101,26 @@ pub fn Drawing.add_sign(edit self, sign: Sign, at: Point) {
 
 fn Road.placed(self, origin: Point, heading: Heading) -> Road {
   claim link_of(result) == link_of(self).placed(origin.spot(), heading)
+  claim stretches_of(result)
+    == stretches_of(self).map(stretch => stretch.placed(origin.spot(), heading))
 
   Road { ..self, points: @points.map(point => point.placed(origin, heading)) }
 }
 
 pub fn Point.placed(self, origin: Point, heading: Heading) -> Point {
   Point { x: origin.x + heading.sign * @x, y: origin.y + @y }
+}
+
+pub fn straight(from: Point, to: Point) -> Road {
+  claim stretches_of(result) == crossings.straight(from.spot(), to.spot())
+
+  Road { points: [from, to] }
+}
+
+pub fn bent(from: Point, bend: Point, to: Point) -> Road {
+  claim stretches_of(result) == crossings.bent(from.spot(), bend.spot(), to.spot())
+
+  Road { points: [from, bend, to] }
 }
 
 pub fn point(x: Int, y: Int) -> Point { Point { x, y } }
