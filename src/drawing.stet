@@ -123,6 +123,13 @@ pub fn bent(from: Point, bend: Point, to: Point) -> Road {
   Road { points: [from, bend, to] }
 }
 
+pub fn bent_twice(from: Point, first: Point, second: Point, to: Point) -> Road {
+  claim stretches_of(result)
+    == crossings.bent_twice(from.spot(), first.spot(), second.spot(), to.spot())
+
+  Road { points: [from, first, second, to] }
+}
+
 pub fn point(x: Int, y: Int) -> Point { Point { x, y } }
 
 // Claims use this in place of a Point, since its numbers can't overflow.

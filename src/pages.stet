@@ -1,9 +1,14 @@
 // Folds a path into rows that wind down the page, and the rows into pages.
-import ./blocks { Block, min_gap, path_of, stops_on }
-import ./drawing { CardKind, Drawing, Heading, Point, Road, Sign, point, sign_radius, spot }
+part proofs/pages
+
+import ./blocks { Block, box, min_gap, path_of, stops_on }
+import ./crossings { Chart, Stretch, chart, road_chart }
+import ./drawing {
+  Spot, bent_twice, straight, CardKind, Drawing, Heading, Point, Sign, point, sign_radius, spot,
+}
 import ./folding { fold }
 import ./lettering
-import ./routes { includes, is_at_sign, leads, link, links, reaches, winds }
+import ./routes { Link, includes, is_at_sign, leads, link, links, reaches, winds }
 import ./visit { Part, stops_in }
 
 // The sizes are in tenths of a millimeter.
@@ -54,6 +59,9 @@ pub fn lay_out(title: Str, path: [Part], paper: Paper, across: Across) -> Bookle
   claim result.rows.size == result.pages.size
   claim every at, page in result.pages { is_linked(page, result.rows[at], at, result.pages.size) }
 
+  // No road crosses another or runs over a card, and no card covers another.
+  claim every page in result.pages { chart(page).is_untangled() }
+
   parts = blocks.of_path(path)
 
   usual_width = across * (CardKind.step.width + min_gap) - min_gap + row_slack + 2 * side_margin
@@ -87,6 +95,7 @@ pub fn lay_out(title: Str, path: [Part], paper: Paper, across: Across) -> Bookle
   var pages = List<Drawing>()
   for index, sheet in sheets {
     invariant pages.size == index
+    invariant every page in pages { chart(page).is_untangled() }
     invariant every at, page in pages { is_linked(page, sheet_rows[at], at, sheets.size) }
     invariant pages.flat_map(page => page.stops())
       == stops_on(sheets[..index].flat_map(done => done))
@@ -117,34 +126,6 @@ spec fn is_linked(page: Drawing, rows: [List<Part>], at: Int, page_count: Int) -
 
 spec fn paths_of(rows: [Block]) -> List<List<Part>> { rows.map(row => row.path) }
 
-proof fn sheets_keep_path(sheets: [List<Block>]) {
-  spec rows = sheets.flat_map(sheet => sheet)
-  spec paths = sheets.map(sheet => paths_of(sheet)).flat_map(sheet => sheet)
-  claim paths == paths_of(rows)
-
-  if sheets.last() is some(last) {
-    earlier = sheets[..sheets.size - 1]
-    sheets_keep_path(earlier)
-    prove rows == earlier.flat_map(sheet => sheet) + last
-    prove sheets.map(sheet => paths_of(sheet))
-      == earlier.map(sheet => paths_of(sheet)) + [paths_of(last)]
-    prove paths_of(rows) == paths_of(earlier.flat_map(sheet => sheet)) + paths_of(last)
-  }
-}
-
-proof fn rows_keep_stops(folded: [List<Block>], rows: [Block]) {
-  require rows.size == folded.size
-  require every at in 0..rows.size { rows[at].drawing.stops() == stops_on(folded[at]) }
-  require every at in 0..rows.size { rows[at].path == path_of(folded[at]) }
-  claim stops_on(rows) == stops_on(folded.flat_map(row => row))
-  claim path_of(rows) == path_of(folded.flat_map(row => row))
-
-  if rows.size > 0 {
-    last = rows.size - 1
-    rows_keep_stops(folded[..last], rows[..last])
-  }
-}
-
 // The rows of a page start at `top`, and may take up `room` below it.
 type Frame { width: Int, top: Int, room: Int }
 
@@ -153,6 +134,7 @@ fn Frame.wind(self, rows: [Block], first: Sign, last: Sign) -> Drawing {
   proved require every row in rows { row.width <= @width - 2 * side_margin }
   claim result.stops() == stops_on(rows)
   claim winds(result, first, paths_of(rows), last)
+  claim chart(result).is_untangled()
 
   spare = @room - rows.sum(row => row.above + row.below)
   row_gap = (spare / rows.size).clamp(min_row_gap, max_row_gap)
@@ -161,49 +143,52 @@ fn Frame.wind(self, rows: [Block], first: Sign, last: Sign) -> Drawing {
   // `exit` is as far as the path has been drawn.
   var page = Drawing {}, exit = point(sign_edge, @top + rows[0].above), heading = Heading.right
   page.add_sign(first, point(sign_edge - sign_radius, exit.y))
+  spec var tip = Tip { at: exit.spot(), heading, floor: exit.y }
   for index, row in rows {
     invariant page.stops() == stops_on(rows[..index])
+    invariant tip.at == exit.spot() and tip.heading == heading
+    invariant chart(page).is_untangled() and tip.is_clear(chart(page))
     invariant if index == 0 {
-      is_at_sign(page, exit.spot(), first) and exit.x == sign_edge and heading is :right
+      is_at_sign(page, tip.at, first)
+        and exit.x == sign_edge
+        and heading is :right
+        and chart(page) == road_chart([])
     } else {
-      reaches(page, first, paths_of(rows[..index]), exit.spot())
+      reaches(page, first, paths_of(rows[..index]), tip.at)
         and side_margin <= exit.x <= @width - side_margin
+        and tip.floor == exit.y + rows[index - 1].below
     }
 
     spec before = page
-    var approach: List<Point> = [exit], y = exit.y
-    if index > 0 {
-      turn = @along(heading, @width - side_margin + turn_depth, y)
-      y += rows[index - 1].below + row_gap + row.above
-      approach.extend([turn, point(turn.x, y)])
-      heading = if heading is :right { :left } else { :right }
-    }
-
     inset = (@width - row.width) / 2
-    entry = @along(heading, inset, y)
-    approach.push(entry)
-    spec road = link(exit.spot(), if index == 0 { :onward } else { :turn }, entry.spot())
-    page.add_road(Road { points: approach })
-    prove links(page).has(road)
-    page.add(row.drawing, entry, heading)
-    exit = @along(heading, inset + row.width, y)
-
-    proof {
-      prove includes(page, before, spot(0, 0), :right) and links(page).has(road)
-      routes.rows_carry_over(page, before, first, paths_of(rows[..index]))
-      routes.path_carries_over(page, row.drawing, entry.spot(), heading, row.path, row.path.size)
-      prove leads(page, road.to, row.path, exit.spot())
-      prove paths_of(rows[..index + 1])[..index] == paths_of(rows[..index])
+    var entry = point(inset, exit.y)
+    if index == 0 {
+      page.add_road(straight(exit, entry))
+    } else {
+      turn = @along(heading, @width - side_margin + turn_depth, exit.y)
+      heading = if heading is :right { :left } else { :right }
+      entry = @along(heading, inset, exit.y + rows[index - 1].below + row_gap + row.above)
+      proof turn_is_clear(chart(page), tip, turn.x, entry.spot())
+      page.add_road(bent_twice(exit, turn, point(turn.x, entry.y), entry))
     }
+
+    proof row_is_clear(chart(page), row, entry.spot(), heading)
+    page.add(row.drawing, entry, heading)
+    exit = @along(heading, inset + row.width, entry.y)
+
+    spec approach = link(tip.at, if index == 0 { :onward } else { :turn }, entry.spot())
+    proof row_is_reached(page, before, first, rows, index, approach, heading)
+    spec tip = tip_after(row, entry.spot(), heading)
   }
 
   spec before = page
   end = @along(heading, @width - sign_edge, exit.y)
-  page.add_road(Road { points: [exit, end] })
+  page.add_road(straight(exit, end))
   page.add_sign(last, point(sign_radius, 0).placed(end, heading))
   proof {
-    prove links(page).has(link(exit.spot(), :onward, end.spot()))
+    prove links(page).has(link(tip.at, :onward, end.spot()))
     routes.rows_carry_over(page, before, first, paths_of(rows))
+    way_out_is_clear(chart(before), tip, end.spot())
   }
 
   page
