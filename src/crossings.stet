@@ -238,3 +238,81 @@ pub proof fn two_bends(road: Road) {
   claim stretches_of(road)
     == bent_twice(points[0].spot(), points[1].spot(), points[2].spot(), points[3].spot())
 }
+
+// This is the point that's `part` out of `whole` of the way along, scaled up by `whole`.
+spec fn Stretch.point_at(self, part: Int, whole: Int) -> Spot {
+  spot(between(@from.x, @to.x, part, whole), between(@from.y, @to.y, part, whole))
+}
+
+spec fn between(from: Int, to: Int, part: Int, whole: Int) -> Int {
+  from * whole + (to - from) * part
+}
+
+// `are_clear` goes by cases, so this checks it against the plain meaning of the words: a point that
+// lies on both stretches is an end of each.
+pub proof fn clear_stretches_never_cross(
+  a: Stretch,
+  b: Stretch,
+  along_a: Int,
+  along_b: Int,
+  whole: Int,
+) {
+  spec met = a.point_at(along_a, whole)
+
+  require are_clear(a, b), whole > 0, 0 <= along_a <= whole, 0 <= along_b <= whole
+  require met == b.point_at(along_b, whole)
+
+  claim met == a.point_at(0, whole) or met == a.point_at(whole, whole)
+  claim met == b.point_at(0, whole) or met == b.point_at(whole, whole)
+
+  (rest_a, rest_b) = (whole - along_a, whole - along_b)
+  if a.is_above(b) or a.is_left_of(b) {
+    side_by_side(a, b, along_a, along_b, whole)
+  } else if b.is_above(a) or b.is_left_of(a) {
+    side_by_side(b, a, along_b, along_a, whole)
+  } else if a.from == b.from and diverge(a.from, a.to, b.to) {
+    part_ways(a.from, a.to, b.to, along_a, along_b)
+  } else if a.from == b.to and diverge(a.from, a.to, b.from) {
+    part_ways(a.from, a.to, b.from, along_a, rest_b)
+  } else if a.to == b.from and diverge(a.to, a.from, b.to) {
+    part_ways(a.to, a.from, b.to, rest_a, along_b)
+  } else {
+    part_ways(a.to, a.from, b.from, rest_a, rest_b)
+  }
+}
+
+proof fn side_by_side(a: Stretch, b: Stretch, along_a: Int, along_b: Int, whole: Int) {
+  require a.is_above(b) or a.is_left_of(b), whole > 0, 0 <= along_a <= whole, 0 <= along_b <= whole
+  require a.point_at(along_a, whole) == b.point_at(along_b, whole)
+  claim (along_a == 0 or along_a == whole) and (along_b == 0 or along_b == whole)
+
+  lies_between(a.from.x, a.to.x, along_a, whole)
+  lies_between(a.from.y, a.to.y, along_a, whole)
+  lies_between(b.from.x, b.to.x, along_b, whole)
+  lies_between(b.from.y, b.to.y, along_b, whole)
+  prove if a.is_above(b) { a.bottom() * whole < b.top() * whole }
+  prove if a.is_left_of(b) {
+    max(a.from.x, a.to.x) * whole <= min(b.from.x, b.to.x) * whole
+  }
+}
+
+proof fn part_ways(here: Spot, a: Spot, b: Spot, along_a: Int, along_b: Int) {
+  spec across = (a.x - here.x) * along_a
+  spec down = (a.y - here.y) * along_a
+
+  require diverge(here, a, b), along_a >= 0, along_b >= 0
+  require across == (b.x - here.x) * along_b, down == (b.y - here.y) * along_b
+
+  claim across == 0 and down == 0
+
+  prove if a.x == b.x and a.x != here.x { along_a == along_b }
+}
+
+proof fn lies_between(from: Int, to: Int, part: Int, whole: Int) {
+  spec at = between(from, to, part, whole)
+
+  require 0 <= part <= whole
+
+  claim min(from * whole, to * whole) <= at <= max(from * whole, to * whole)
+  claim if from != to and 0 < part < whole { at != from * whole and at != to * whole }
+}
