@@ -1,5 +1,7 @@
 // These tests run the real main on a simulated machine.
+import random
 import server/scenarios { CommandResult, check_concurrent, read_file, run_command, write_file }
+import ./made_up { MadeUp }
 import ./seen { Seen }
 
 const salon = """
@@ -30,6 +32,25 @@ test "draw saves the pages, and says what it left out" with scenarios {
     expect ["wash", "towel", "dryer"].all(word => not page(1).lower_ascii().contains(word))
     expect seen.cards([Seen(page(1))]).map(card => card.symbols[0].name) == ["cape", "home"]
     expect page(1).contains("&lt;first&gt; cut &amp; dry")
+  })
+}
+
+test "the saved files lead through a made-up visit, page after page" (seed: u32) with scenarios {
+  var rng = random.new(seed)
+  made = MadeUp(edit rng)
+  scenarios.run(main, autostart: false, files: [("in", made.file())], () => {
+    exit_code = run_command("draw in -o out --across 1").exit_code
+    var saved = List<Seen>()
+    while read_file("out/page-{saved.size + 1}.svg") is some(svg) { saved.push(Seen(svg)) }
+
+    if made.moves() is some(moves) {
+      expect exit_code == 0 and seen.follow(saved) == moves
+      for number in 1..=saved.size {
+        expect page(number).contains(">Page {number} of {saved.size}<")
+      }
+    } else {
+      expect exit_code == 1 and saved.is_empty()
+    }
   })
 }
 
@@ -65,6 +86,18 @@ test "a mistake is reported, and nothing is saved" with scenarios {
     expect run_command("draw missing -o out").exit_code == 2
     expect run_command("draw in -o out --across 0").exit_code == 2
     expect read_file("out/page-1.svg") is none
+  })
+}
+
+test "a refusal leaves an earlier run's pages as they were" with scenarios {
+  scenarios.run(main, autostart: false, files: [("in", salon), ("bad", "step cape")], () => {
+    expect run_command("draw in -o out --across 100").exit_code == 0
+    earlier = page(1)
+    expect run_command("draw bad -o out").exit_code == 1
+    expect run_command("draw in -o out --skip wsh").exit_code == 1
+    expect run_command("draw in -o out --skip cape --skip wash --skip home").exit_code == 1
+    expect run_command("draw in -o out --across 101").exit_code == 2
+    expect page(1) == earlier and earlier.contains("Cape on")
   })
 }
 
