@@ -4,11 +4,9 @@ part proofs/blocks
 
 import ./crossings { Area, Chart, Stretch, chart, road_chart, stretches_of, two_bends }
 import ./drawing {
-  Card, CardKind, Drawing, Mark, Point, Road, point, sign_radius, spot, straight, bent, Spot,
+  Card, CardKind, Drawing, Mark, Point, Road, Spot, bent, point, sign_radius, spot, straight,
 }
-import ./routes {
-  are_in_order, includes, is_lane, is_loop, leads, link, link_of, links, passes, path_carries_over,
-}
+import ./routes { includes, is_lane, is_loop, leads, link, links, path_carries_over }
 import ./visit { Part, Stop, all_stops, stops_in, stops_of }
 
 // The path comes in at (0, 0) and leaves at (width, 0). The box reaches `above` and `below` that

@@ -199,22 +199,6 @@ pub proof fn moves_untangled(piece: Chart, area: Area, origin: Spot, heading: He
   require piece.is_untangled(), piece.is_within(area)
   claim piece.placed(origin, heading).is_untangled()
   claim piece.placed(origin, heading).is_within(area.placed(origin, heading))
-
-  prove every a in piece.stretches {
-    every b in piece.stretches {
-      if are_clear(a, b) {
-        are_clear(a.placed(origin, heading), b.placed(origin, heading))
-      }
-    }
-  } by {
-    stays_clear(a, b, origin, heading)
-  }
-}
-
-proof fn stays_clear(a: Stretch, b: Stretch, origin: Spot, heading: Heading) {
-  claim if are_clear(a, b) {
-    are_clear(a.placed(origin, heading), b.placed(origin, heading))
-  }
 }
 
 pub proof fn join_untangled(first: Chart, second: Chart) {
@@ -226,8 +210,6 @@ pub proof fn join_untangled(first: Chart, second: Chart) {
 pub proof fn fills_untangled(first: Chart, second: Chart, area: Area) {
   require first.is_untangled(), first.avoids(area), second.is_untangled(), second.is_within(area)
   claim first.plus(second).is_untangled()
-
-  join_untangled(first, second)
 }
 
 pub proof fn two_bends(road: Road) {
@@ -290,10 +272,6 @@ proof fn side_by_side(a: Stretch, b: Stretch, along_a: Int, along_b: Int, whole:
   lies_between(a.from.y, a.to.y, along_a, whole)
   lies_between(b.from.x, b.to.x, along_b, whole)
   lies_between(b.from.y, b.to.y, along_b, whole)
-  prove if a.is_above(b) { a.bottom() * whole < b.top() * whole }
-  prove if a.is_left_of(b) {
-    max(a.from.x, a.to.x) * whole <= min(b.from.x, b.to.x) * whole
-  }
 }
 
 proof fn part_ways(here: Spot, a: Spot, b: Spot, along_a: Int, along_b: Int) {

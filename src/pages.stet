@@ -4,11 +4,11 @@ part proofs/pages
 import ./blocks { Block, box, min_gap, path_of, stops_on }
 import ./crossings { Chart, Stretch, chart, road_chart }
 import ./drawing {
-  Spot, bent_twice, straight, CardKind, Drawing, Heading, Point, Sign, point, sign_radius, spot,
+  CardKind, Drawing, Heading, Point, Sign, Spot, bent_twice, point, sign_radius, spot, straight,
 }
 import ./folding { fold }
 import ./lettering
-import ./routes { Link, includes, is_at_sign, leads, link, links, reaches, winds }
+import ./routes { Link, includes, is_at_sign, link, links, reaches, winds }
 import ./visit { Part, stops_in }
 
 // The sizes are in tenths of a millimeter.

@@ -396,7 +396,6 @@ proof fn nothing_struck_out(path: [Part], skipped: Set<Text>) {
       }
 
       prove every option in options { has_step_left(option, skipped) }
-      prove option_lines_left(options, [:option], skipped) == option_lines(options)
     }
   }
 }

@@ -7,10 +7,6 @@ proof fn gaps_fit(blocks: [Block], room: Int, gap: Int) {
   require blocks.size > 0, spare >= 0, gap == min_gap + spare / (blocks.size + 1)
 
   claim gap >= min_gap and blocks.sum(block => block.width + gap) - gap <= room
-
-  prove blocks.sum(block => block.width + gap)
-    == blocks.sum(block => block.width) + blocks.size * gap
-  prove (blocks.size + 1) * (gap - min_gap) <= spare
 }
 
 proof fn lanes_stack(lanes: [Block]) {
@@ -28,8 +24,6 @@ proof fn lane_fits(lanes: [Block], at: Int) {
   claim before >= 0
   claim before + lanes[at].above + lanes[at].below + lane_gap
     <= lanes.sum(lane => lane.above + lane.below + lane_gap)
-
-  prove lanes[at + 1..].sum(lane => lane.above + lane.below + lane_gap) >= 0
 }
 
 // A block at `at` is added to a drawing that leads through `done` as far as `exit`.
@@ -55,7 +49,6 @@ proof fn route_goes_on(
 
   count = block.path.size
   path_carries_over(after, block.drawing, gap.to, :right, block.path, count)
-  prove leads(after, gap.to, block.path, spot(at + block.width, 0))
   if at > 0 {
     path_carries_over(after, before, spot(0, 0), :right, done, done.size)
     routes.paths_join(after, spot(0, 0), done, gap, block.path, count, spot(at + block.width, 0))
@@ -78,24 +71,8 @@ proof fn row_grows(after: Chart, before: Chart, so_far: Area, at: Int, block: Bl
     box(at + block.width, max(-so_far.top, block.above), max(so_far.bottom, block.below))
   )
 
-  if at > 0 {
-    crossings.fills_untangled(before, gap, Area {
-      left: so_far.right,
-      top: 0,
-      right: at,
-      bottom: 0,
-    })
-  }
-
-  prove with_gap.is_within(Area { ..so_far, right: at })
-
   own = box(block.width, block.above, block.below)
   crossings.moves_untangled(chart(block.drawing), own, spot(at, 0), :right)
-  crossings.fills_untangled(
-    with_gap,
-    chart(block.drawing).placed(spot(at, 0), :right),
-    own.placed(spot(at, 0), :right),
-  )
 }
 
 spec fn Fans.road_out(self, to: Spot) -> Chart {

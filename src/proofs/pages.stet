@@ -9,10 +9,6 @@ proof fn sheets_keep_path(sheets: [List<Block>]) {
   if sheets.last() is some(last) {
     earlier = sheets[..sheets.size - 1]
     sheets_keep_path(earlier)
-    prove rows == earlier.flat_map(sheet => sheet) + last
-    prove sheets.map(sheet => paths_of(sheet))
-      == earlier.map(sheet => paths_of(sheet)) + [paths_of(last)]
-    prove paths_of(rows) == paths_of(earlier.flat_map(sheet => sheet)) + paths_of(last)
   }
 }
 
@@ -66,9 +62,7 @@ proof fn row_is_clear(before: Chart, row: Block, entry: Spot, heading: Heading) 
   claim tip_after(row, entry, heading).is_clear(after)
 
   own = box(row.width, row.above, row.below)
-  placed = chart(row.drawing).placed(entry, heading)
   crossings.moves_untangled(chart(row.drawing), own, entry, heading)
-  crossings.fills_untangled(before, placed, own.placed(entry, heading))
 }
 
 // A turn goes out to `x`, down past all that's there, and back to the next row.
@@ -83,10 +77,6 @@ proof fn turn_is_clear(before: Chart, tip: Tip, x: Int, entry: Spot) {
   }
 
   claim before.plus(turn).is_untangled()
-
-  prove turn.is_untangled()
-  prove crossings.are_apart(before, turn)
-  crossings.join_untangled(before, turn)
 }
 
 proof fn way_out_is_clear(before: Chart, tip: Tip, end: Spot) {
@@ -96,8 +86,6 @@ proof fn way_out_is_clear(before: Chart, tip: Tip, end: Spot) {
   require if tip.heading is :right { end.x > tip.at.x } else { end.x < tip.at.x }
 
   claim before.plus(road).is_untangled()
-
-  crossings.join_untangled(before, road)
 }
 
 // The row at index `at` is added to a page that reaches the end of those before it.
@@ -131,7 +119,4 @@ proof fn row_is_reached(
   row = rows[at]
   routes.rows_carry_over(after, before, first, paths_of(rows[..at]))
   routes.path_carries_over(after, row.drawing, approach.to, heading, row.path, row.path.size)
-  prove spot(0, 0).placed(approach.to, heading) == approach.to
-  prove leads(after, approach.to, row.path, spot(row.width, 0).placed(approach.to, heading))
-  prove paths_of(rows[..at + 1])[..at] == paths_of(rows[..at])
 }
