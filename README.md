@@ -41,14 +41,29 @@ skip wash
 - **skip**, like `--skip`, names steps, breaks or pictures to leave out. A name that matches nothing is refused, in case it's misspelled.
 
 ## What's proved, and what's tested
-Proved, of skipping and then laying out any visit that isn't refused:
-- No card is laid out for a step or a break that's skipped, or that needs a skipped step, directly or through others.
-- Every other step is kept, in the order that it was written, and gets a card.
+Proved of skipping, for any visit that has been read:
+- Nothing is kept that's skipped, or that needs a skipped step, directly or through others.
+- Every other step is kept, in the order and the option that it was written in. So is every other break, unless its option has no step left.
+- A choice stays a choice while two of its options have a step left, and no option is ever offered without one.
+- Skipping refuses a visit if a skip matches nothing or no step would be left, and not otherwise.
+- `draw` skips both what the file says and what `--skip` says, lays out only what's left, and passes that layout on to be saved.
+
+Proved of the layout, which says where each card, sign and road goes:
+- Each step and break that's kept has one card, and there are no other cards.
+- Roads lead from Start to the finish through all of them in order, with a turn down between rows and numbered signs between pages.
+- Every option leaves from its choice's sign, leads through its own steps, and rejoins the others in the same row.
+- A break's loop leads to its card, and back to the very point that it left.
+- Roads never cross. Two only touch at a point where both of them end, as at a fork.
+- No road runs over a card, and no card covers another.
+
+The layout's proofs take a road as a thin line with sharp corners, and stop before the SVG is written. They're about runs that finish, so it's only tested that no visit crashes the program.
 
 Only tested:
-- Reading the file and the options, passing them on to those two stages, which visits are refused, fitting the words to a card, and turning the layout into SVG.
-- That breaks are kept and come back to the point that they left, that each step stays in its own option, and that every choice rejoins before a turn, a new page or the finish. The tests make up visits, follow the path in their SVG, and compare it with a model of the spec.
-- That no paths cross or run over a picture, and that arrows point the right way in every row. These are measured in the same SVG.
-- That an earlier run's pages are never found among the new ones, even after a crash or with two runs at once.
+- Reading the file and the options, and which mistakes in them are refused.
+- That the SVG keeps the rules above, with roads at their full width and their corners rounded. The tests make up visits, follow the path in their SVG, and compare it with a model of the spec. That also shows that there's no stray road, and no junction where there shouldn't be one.
+- That every card shows its own picture. The tests know a picture by src/golden/pictures.svg, which was checked by eye.
+- That a card has all of its words, inside it and clear of its picture and its check box, and that the whole title is on the page.
+- That cards, signs and roads are on the paper, that nothing covers a sign, and that arrows point the right way in every row.
+- That the saved files are those pages, and that an earlier run's pages are never found among them, even after a crash or with two runs at once.
 
-Words are fitted to their cards by an estimate of Arial's widths, so a much wider font may overflow them.
+Words are fitted to their cards by an estimate of Arial's widths. The tests compare that with the real widths of ASCII and of some other Latin, Greek and Cyrillic letters, so another script or a much wider font may overflow a card.
