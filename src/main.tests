@@ -54,6 +54,14 @@ test "the saved files lead through a made-up visit, page after page" (seed: u32)
   })
 }
 
+test "a skip is obeyed if the line before it ends in a lone CR" with scenarios {
+  file = "step comb: Comb\nstep clippers: Buzz\n# For Sam\rskip clippers\n"
+  scenarios.run(main, autostart: false, files: [("in", file)], () => {
+    expect run_command("draw in -o out").exit_code == 0
+    expect seen.cards([Seen(page(1))]).map(card => card.words) == ["Comb"]
+  })
+}
+
 test "the title, the paper and the length of a row can be chosen" with scenarios {
   scenarios.run(main, autostart: false, files: [("in", salon)], () => {
     expect run_command("draw in -o out --title Ola --paper letter --across 1").exit_code == 0
