@@ -1,3 +1,6 @@
+import random
+import ./made_up { MadeUp }
+
 const example = """
   # Sam comes on Tuesdays.
   title Sam's haircut
@@ -40,6 +43,28 @@ test "a file is read into a path" {
 
 test "a file from a Windows editor reads the same" {
   expect parse("\u{feff}" + example.replace("\n", "\r\n").replace("  ", "\t")) == parse(example)
+}
+
+// Unicode requires a new line after each of these.
+const line_ends: List<Text> = [
+  "\r\n",
+  "\n",
+  "\r",
+  "\u{b}",
+  "\u{c}",
+  "\u{85}",
+  "\u{2028}",
+  "\u{2029}",
+]
+
+test "a file reads the same however its lines end, and a mistake keeps its line" (seed: u32) {
+  var rng = random.new(seed)
+  plain = MadeUp(edit rng).file()
+  var mixed = ""
+  for line in plain.lines() { mixed.add(line + line_ends[rng.below(line_ends.size)]) }
+
+  expect parse(mixed) == parse(plain)
+  expect_mistake(mixed + "oops", plain.lines().size + 1, :unknown_keyword("oops"))
 }
 
 test "a choice may hold another" {
