@@ -18,6 +18,7 @@
 - A step that's only useful beside another stays unless it says that it `needs` that one. The program doesn't read the words, so a step or a title that merely mentions a skipped thing is still drawn.
 - Staff can't word a choice's question, which could name a skipped option. The sign always says "I choose", and the signs and page numbers are always in English.
 - A visit with no step left is refused. After any refusal, the folder is as it was.
+- A line of the file ends at any of Unicode's line breaks, including a lone CR and a word processor's soft return.
 - Names ignore case, and no two steps or breaks share one. Only a step can be needed, since a break may not be taken.
 - A break has no check box, for the same reason.
 - A card grows downward to hold its words, and a word that's wider than the card is broken.

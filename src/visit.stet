@@ -77,13 +77,24 @@ const default_title = "My haircut"
 // Reads a visit's file, in the format that README.md describes.
 pub fn parse(text: Str) -> Visit {
   var reader = Reader {}
-  for index, line in text.trim_prefix("\u{feff}").lines() {
+  for index, line in split_lines(text.trim_prefix("\u{feff}")) {
     reader.read_line(index + 1, line) catch problem {
       fail Mistake { line_number: index + 1, problem }
     }
   }
 
   reader.finish()
+}
+
+// Splits wherever an editor may show a new line, so that a skip can't hide in the line above it.
+// Text that's pasted from a word processor may have any of these.
+fn split_lines(text: Str) -> List<Text> {
+  plain = text.replace("\r\n", "\n")
+  unicode.split_where(plain, is_line_break).map(line => "{line}")
+}
+
+fn is_line_break(c: Char) -> Bool {
+  c is '\n' | '\r' | '\u{b}' | '\u{c}' | '\u{85}' | '\u{2028}' | '\u{2029}'
 }
 
 // Names are compared, and kept, in this form.

@@ -108,5 +108,7 @@ test "a mistake is reported with its line" {
 test "a damaged file is read or refused, and never crashes" (at: u16, length: u8, put: Text) {
   start = Int(at) % example.size
   damaged = "{example[..start]}{put}{example[min(start + Int(length) % 12, example.size)..]}"
-  _ = parse(damaged) catch mistake { expect 1 <= mistake.line_number <= damaged.lines().size }
+  var plain = damaged
+  for line_end in line_ends { plain = plain.replace(line_end, "\n") }
+  _ = parse(damaged) catch mistake { expect 1 <= mistake.line_number <= plain.lines().size }
 }
