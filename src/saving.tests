@@ -47,3 +47,12 @@ test "old pages are never found among new ones, whatever fails" {
 
   expect is_unmixed()
 }
+
+test "a page that a killed run was still saving is removed too" {
+  // A real run left a file of this name.
+  Fs.files["out/.page-20.svg.3e02b5eedc4f0613.saving~"] =
+    svg.page(booklet_of("Old", 1), 1).into_bytes()
+  Fs.files["out/.page-20.svg.notes"] = []
+  save("out", booklet_of("New", 1))
+  expect io.list_names("out") == [".page-20.svg.notes", "page-1.svg"]
+}
