@@ -56,3 +56,15 @@ test "a page that a killed run was still saving is removed too" {
   save("out", booklet_of("New", 1))
   expect io.list_names("out") == [".page-20.svg.notes", "page-1.svg"]
 }
+
+test "a save that succeeds leaves its own pages and nothing else, however earlier ones ended" {
+  booklets = [booklet_of("One", 1), booklet_of("Three", 3)]
+  simulate(() => sim.with_crashes(() => {
+    // After a crash, the shorter one is saved over whatever the longer one left.
+    for booklet in booklets {
+      save("out", booklet) catch _ { continue }
+      expect Fs.files.size == booklet.pages.size
+      expect pages_with(booklet.title[0]) == booklet.pages.size
+    }
+  }))
+}
