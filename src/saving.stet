@@ -1,5 +1,6 @@
 // Saves a booklet's pages in a folder. Pages that an earlier run left there may show what this
 // child skips, so they must never be found among the new ones.
+import file_trees
 import io
 import system
 import ./pages { Booklet }
@@ -26,12 +27,14 @@ pub fn save(folder: Path, booklet: Booklet) {
 }
 
 fn remove_old_pages(folder: Path) {
-  names = io.list_names(folder).filter(name => is_page_name(name))
-  for name in names {
+  names = io.list_names(folder)
+  for name in names.filter(name => is_page_name(name)) {
     if not io.read("{folder}/{name}").starts_with(svg.opening) { fail ForeignFile { name } }
   }
 
-  for name in names { io.remove("{folder}/{name}", durable: false) }
+  for name in names.filter(name => is_page_name(name) or is_unfinished_page(name)) {
+    io.remove("{folder}/{name}", durable: false)
+  }
 
   // Even if there are none, since a run that was killed may have removed some and not synced.
   io.sync(folder)
@@ -39,4 +42,9 @@ fn remove_old_pages(folder: Path) {
 
 fn is_page_name(name: Str) -> Bool {
   name.strip_prefix("page-")?.strip_suffix(".svg")?.parse_digits(10) is not none
+}
+
+// A run that's killed while it saves a page leaves that page in a hidden file.
+fn is_unfinished_page(name: Str) -> Bool {
+  name.starts_with(".page-") and file_trees.is_unfinished(name)
 }
