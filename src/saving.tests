@@ -68,3 +68,11 @@ test "a save that succeeds leaves its own pages and nothing else, however earlie
     }
   }))
 }
+
+test "someone else's Page-1.svg is kept on a disk that ignores case" {
+  Fs.ignores_case = true
+  io.make_folders("out")
+  io.save("out/Page-1.svg", "<svg/>")
+  expect save("out", booklet_of("New", 1)) fails ForeignFile { .. }
+  expect io.read_text("out/Page-1.svg") == "<svg/>"
+}
