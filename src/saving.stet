@@ -18,6 +18,9 @@ pub ForeignFile is Shown {
 pub fn save(folder: Path, booklet: Booklet) {
   claim before io.save(_, _, _) { remove_old_pages returned _ }
 
+  // No file is written over, whichever names the disk takes to be the same.
+  claim never uses files except [io.make_folders, io.lock, remove_old_pages, io.save_new]
+
   io.make_folders(folder)
   _lock = io.lock("{folder}/")
   remove_old_pages(folder)

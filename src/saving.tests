@@ -76,3 +76,20 @@ test "someone else's Page-1.svg is kept on a disk that ignores case" {
   expect save("out", booklet_of("New", 1)) fails ForeignFile { .. }
   expect io.read_text("out/Page-1.svg") == "<svg/>"
 }
+
+test "a page is known by its name in any case, whoever drew it" (capitals: [Bool; 10], ignores_case: Bool) {
+  Fs.ignores_case = ignores_case
+  var name = ""
+  for at, letter in each("page-1.svg", "page-2.svg").char_list() {
+    name.add(if capitals[at] { "{letter}".upper_ascii() } else { "{letter}" })
+  }
+
+  Fs.files["out/{name}"] = copy "<svg/>".bytes
+  before = copy Fs.files
+  expect save("out", booklet_of("New", 1)) fails ForeignFile { .. }
+  expect Fs.files == before
+
+  io.save("out/{name}", svg.page(booklet_of("Old", 1), 1))
+  save("out", booklet_of("New", 1))
+  expect io.list_names("out") == ["page-1.svg"] and pages_with("New") == 1
+}
