@@ -16,7 +16,7 @@ pub ForeignFile is Shown {
 }
 
 pub fn save(folder: Path, booklet: Booklet) {
-  claim before io.save(_, _, _) { remove_old_pages returned _ }
+  claim before io.save_new(_, _, _) { remove_old_pages returned _ }
 
   // No file is written over, whichever names the disk takes to be the same.
   claim never uses files except [io.make_folders, io.lock, remove_old_pages, io.save_new]
@@ -25,7 +25,7 @@ pub fn save(folder: Path, booklet: Booklet) {
   _lock = io.lock("{folder}/")
   remove_old_pages(folder)
   for number in 1..=booklet.pages.size {
-    io.save("{folder}/page-{number}.svg", svg.page(booklet, number))
+    io.save_new("{folder}/page-{number}.svg", svg.page(booklet, number))
   }
 }
 
@@ -43,8 +43,9 @@ fn remove_old_pages(folder: Path) {
   io.sync(folder)
 }
 
+// A Mac or Windows takes Page-1.svg to be page-1.svg.
 fn is_page_name(name: Str) -> Bool {
-  name.strip_prefix("page-")?.strip_suffix(".svg")?.parse_digits(10) is not none
+  name.lower_ascii().strip_prefix("page-")?.strip_suffix(".svg")?.parse_digits(10) is not none
 }
 
 // A run that's killed while it saves a page leaves that page in a hidden file.

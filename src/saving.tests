@@ -77,7 +77,10 @@ test "someone else's Page-1.svg is kept on a disk that ignores case" {
   expect io.read_text("out/Page-1.svg") == "<svg/>"
 }
 
-test "a page is known by its name in any case, whoever drew it" (capitals: [Bool; 10], ignores_case: Bool) {
+test "a page is known by its name in any case, whoever drew it" (
+  capitals: [Bool; 10],
+  ignores_case: Bool,
+) {
   Fs.ignores_case = ignores_case
   var name = ""
   for at, letter in each("page-1.svg", "page-2.svg").char_list() {
