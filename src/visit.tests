@@ -73,6 +73,10 @@ test "a choice may hold another" {
   expect parse(text).path == [:choice([[inner], [:step(stop("no", :no, "c"))]])]
 }
 
+test "a name may be a word of Hindi, Thai or Turkish" {
+  expect parse("step {each("कंघी", "หวี", "İz")}, picture comb: a").path.size == 1
+}
+
 fn expect_mistake(text: Str, line_number: Int, problem: Problem) {
   _ = parse(text) catch mistake {
     expect mistake == Mistake { line_number, problem }
