@@ -77,6 +77,19 @@ test "a name may be a word of Hindi, Thai or Turkish" {
   expect parse("step {each("कंघी", "หวี", "İz")}, picture comb: a").path.size == 1
 }
 
+test "every letter can be a name, and so can one with a vowel sign or an accent" {
+  for code in 0..0x3000 {
+    c = Char.of(u32(code)) else panic("these are all characters")
+    name = match unicode.category(c).label {
+      "Lu" | "Ll" | "Lt" | "Lm" | "Lo" => "{c}"
+      "Mn" | "Mc" if not unicode.is_default_ignorable(c) => "a{c}"
+      else => continue
+    }
+
+    expect parse("step {name}, picture comb, needs {name}: a").path.size == 1
+  }
+}
+
 fn expect_mistake(text: Str, line_number: Int, problem: Problem) {
   _ = parse(text) catch mistake {
     expect mistake == Mistake { line_number, problem }
