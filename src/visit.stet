@@ -179,7 +179,14 @@ fn Reader.read_stop(edit self, line_number: Int, text: Str, usual_picture: Pictu
 
 fn is_name(text: Str) -> Bool {
   not text.is_empty()
-    and text.chars.all(c => unicode.is_letter(c) or c.is_digit() or c is '-' | '_')
+    and text.chars.all(
+      c => unicode.is_letter(c) or is_visible_mark(c) or c.is_digit() or c is '-' | '_'
+    )
+}
+
+// An accent or a vowel sign. An invisible mark could keep a name from matching its skip.
+fn is_visible_mark(c: Char) -> Bool {
+  unicode.category(c) is :nonspacing_mark | :spacing_mark and not unicode.is_default_ignorable(c)
 }
 
 fn Reader.begin_choice(edit self, line_number: Int) {

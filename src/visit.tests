@@ -105,6 +105,7 @@ test "a mistake is reported with its line" {
   expect_mistake(each("step cape", "step cape: ", "break", "title", "skip"), 1, :missing_words)
   expect_mistake("title a\ntitle b", 2, :second_title)
   expect_mistake("step my cape: a", 1, :bad_name("my cape"))
+  expect_mistake("step cape\u{fe0f}: a", 1, :bad_name("cape\u{fe0f}"))
   expect_mistake("step : a", 1, :bad_name(""))
   expect_mistake("step cape: a\nbreak CAPE: b", 2, :repeated_name("cape"))
   expect_mistake("step cape, needs: a", 1, :bad_detail("needs"))
