@@ -43,6 +43,11 @@ test "a choice that's longer than a row shrinks the page, and stays in one row" 
   expect booklet.percent == 67
 }
 
+test "a title has the whole width of a page that was shrunk" {
+  path = visit.parse("choice\n{steps("a", 2)}or\n{steps("b", 1)}end").path
+  expect lay_out("Haarschneidemaschine", path, :a3, 1).title == ["Haarschneidemaschine"]
+}
+
 test "a choice that's taller than a page shrinks it too" {
   options = List.filled_by(9, index => steps("o{index}-", 1)).join("or\n")
   booklet = booklet_of("choice\n{options}end", each(Paper.all))
