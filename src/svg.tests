@@ -74,9 +74,6 @@ test "a chosen picture wins over a name, and a break with neither shows pause" {
   expect pictures_drawn("step clippers, picture comb: a\nbreak wiggle: b") == ["comb", "pause"]
 }
 
-// A title has this much room when one step fits in a row, and gets no more if the page shrinks.
-const narrowest_title = 450
-
 test "every card and title has all of its words, where they can be read" (
   seed: u32,
   paper: Paper,
@@ -87,7 +84,7 @@ test "every card and title has all of its words, where they can be read" (
   if made.moves() is none { return }
 
   for drawn in draw(made.file(), paper, 1 + Int(number) % 6) {
-    measures.expect_words(drawn.title, made.title, narrowest_title)
+    measures.expect_words(drawn.title, made.title, drawn.width)
     measures.expect_title_fits(drawn)
     for shown in seen.cards([drawn]) {
       words = made.stop_named(shown.name()).words
