@@ -65,8 +65,6 @@ pub fn lay_out(title: Str, path: [Part], paper: Paper, across: Across) -> Bookle
   parts = blocks.of_path(path)
 
   usual_width = across * (CardKind.step.width + min_gap) - min_gap + row_slack + 2 * side_margin
-  title_lines = lettering.wrap(title, title_size, usual_width - side_margin)
-  top = title_top + title_lines.size * title_line_height + 40
 
   // Nothing may be split, so the page grows until any block fits in a row, and any row on a page.
   var width = usual_width, above = 0, below = 0
@@ -76,8 +74,10 @@ pub fn lay_out(title: Str, path: [Part], paper: Paper, across: Across) -> Bookle
     below = max(below, block.below)
   }
 
-  width = max(width, ((top + above + below + footer_height) * paper.width).ceil_div(paper.height))
+  width = width_for_row(above + below, title, paper, width)
   height = width * paper.height / paper.width
+  title_lines = wrap_title(title, width)
+  top = top_below(title_lines)
 
   row_room = width - 2 * side_margin
   folded = fold(parts, row_room, min_gap, block => block.width)
@@ -116,6 +116,27 @@ pub fn lay_out(title: Str, path: [Part], paper: Paper, across: Across) -> Bookle
     rows: proof_only(sheet_rows),
   }
 }
+
+// Returns the width of a page that's tall enough for the row and the title. The title wraps anew
+// each time that the page grows.
+fn width_for_row(row_height: Int, title: Str, paper: Paper, min_width: Int) -> Int {
+  claim result >= min_width
+
+  var width = min_width
+  loop {
+    height = top_below(wrap_title(title, width)) + row_height + footer_height
+    needed = (height * paper.width).ceil_div(paper.height)
+    if needed <= width { return width }
+    width = needed
+  }
+}
+
+fn wrap_title(title: Str, page_width: Int) -> List<Text> {
+  lettering.wrap(title, title_size, page_width - side_margin)
+}
+
+// Returns how far down the page the rows may begin.
+fn top_below(title_lines: [Text]) -> Int { title_top + title_lines.size * title_line_height + 40 }
 
 // Says whether the page at index `at` leads through its rows, between the right signs.
 spec fn is_linked(page: Drawing, rows: [List<Part>], at: Int, page_count: Int) -> Bool {
