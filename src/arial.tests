@@ -53,6 +53,7 @@ const widths: List<(Int, Text)> = [
   (1062, "Њ"),
   (1094, "Љ"),
   (1115, "№"),
+  (1245, "🖐"),
 ]
 
 pub fn letters() -> List<Char> { widths.flat_map(((_, group)) => group.char_list()) }

@@ -104,3 +104,12 @@ test "a line that's all one letter stays inside its card" {
     }
   }
 }
+
+test "a word that fits on its card isn't broken" {
+  word = each("HAIRDRESSER", "расчёсывают")
+  expect seen.cards(draw("step comb: {word}", :a3, 4))[0].words == word
+}
+
+test "a row of hands stays inside its card" {
+  measures.expect_legible(seen.cards(draw("step hello: 🖐🖐🖐🖐🖐🖐🖐", :a3, 4))[0])
+}
