@@ -148,14 +148,14 @@ pub fn expect_title_fits(page: Seen) {
 }
 
 // The labels are all of the words, in order, and nothing else. One only ends inside a word if that
-// word would take more than half of `room`.
+// word would take more than nine tenths of `room`.
 pub fn expect_words(labels: [Label], words: Str, room: Int) {
   var rest = words
   for label in labels {
     after = rest.strip_prefix(label.text) else panic("found \"{label.text}\" for \"{rest}\"")
     if not after.is_empty() and not after.starts_with(" ") {
       start = words[..words.size - after.size].split(' ').last() else ""
-      expect 2 * arial.width(start + after.cut(' ').0, label.size) > room
+      expect 10 * arial.width(start + after.cut(' ').0, label.size) > 9 * room
     }
 
     rest = after.trim_start()

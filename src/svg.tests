@@ -74,6 +74,10 @@ test "a chosen picture wins over a name, and a break with neither shows pause" {
   expect pictures_drawn("step clippers, picture comb: a\nbreak wiggle: b") == ["comb", "pause"]
 }
 
+// This much of a card's width, and of a page's, is kept free of words.
+const card_margins = 20
+const title_margins = 170
+
 test "every card and title has all of its words, where they can be read" (
   seed: u32,
   paper: Paper,
@@ -84,11 +88,11 @@ test "every card and title has all of its words, where they can be read" (
   if made.moves() is none { return }
 
   for drawn in draw(made.file(), paper, 1 + Int(number) % 6) {
-    measures.expect_words(drawn.title, made.title, drawn.width)
+    measures.expect_words(drawn.title, made.title, drawn.width - title_margins)
     measures.expect_title_fits(drawn)
     for shown in seen.cards([drawn]) {
       words = made.stop_named(shown.name()).words
-      measures.expect_words(shown.labels, words, shown.right - shown.left)
+      measures.expect_words(shown.labels, words, shown.right - shown.left - card_margins)
       measures.expect_legible(shown)
     }
   }
@@ -99,9 +103,17 @@ test "a line that's all one letter stays inside its card" {
     if letter == ' ' { continue }
     words = "{letter}".repeat(30)
     for shown in seen.cards(draw("step comb: {words}\nbreak toy: {words}", :a3, 4)) {
-      measures.expect_words(shown.labels, words, shown.right - shown.left)
+      measures.expect_words(shown.labels, words, shown.right - shown.left - card_margins)
       measures.expect_legible(shown)
     }
+  }
+}
+
+test "no letter is taken to be much wider than it is" {
+  for letter in arial.letters() {
+    if letter == ' ' { continue }
+    word = "{letter}".repeat(10)
+    expect lettering.wrap(word, 20, arial.width(word, 20) * 10 / 9) == [word]
   }
 }
 
