@@ -1,5 +1,5 @@
-// Fits words into a width. SVG doesn't wrap text, and the font is the viewer's, so this goes by a
-// generous guess at how wide each letter is in bold Arial.
+// Fits words into a width. SVG doesn't wrap text, and the font is the viewer's, so this goes by
+// how wide each letter is in bold Arial.
 import unicode
 import ./folding { fold }
 
@@ -22,27 +22,59 @@ fn text_width(text: Str) -> Int {
 }
 
 fn letter_width(letter: Str) -> Int {
-  if unicode.display_width(letter) > 1 { return 1300 }  // Emoji are the widest of these.
+  if unicode.display_width(letter) > 1 { return emoji_width }
 
-  // An accent adds no width, so this looks at the letter that's under it. But ď, ľ and ť have
-  // theirs beside them.
-  parts = unicode.nfd(letter).char_list()
-  if parts is ['d' | 'l' | 't', '\u{30c}', ..] { return 720 }
-
-  base = parts[0]
-  match base {
-    ' ' | 'i' | 'j' | 'l' | 'I' | '.' | ',' | '\'' | '’' => 280
-    'f' | 'r' | 't' | '-' | '!' | ':' | ';' | '(' | ')' => 390
-    'a' | 'c' | 'e' | 'k' | 's' | 'v' | 'x' | 'y' | 'z' | '0'..='9' => 560
-    'm' | 'M' | 'W' | '@' | '%' => 980
-    'æ' | 'œ' | 'ω' | 'ф' | 'ш' | 'щ' | 'ы' | 'ю' | 'љ' | 'њ' => 980
-    'Ш' | 'Щ' | 'Ю' | 'Љ' | 'Њ' | '№' => 1120
-    'π' | 'ψ' | 'м' | 'ъ' => 780
-    'A'..='Z' | 'w' | '&' => 780
-    '!'..='~' => 615
-    else => if unicode.is_lower(base) { 720 } else { em }
-  }
+  accented = unicode.nfc(letter).char_list()[0]
+  base = unicode.nfd(letter).char_list()[0]
+  width_of.get(accented) else width_of.get(base) else guess_width(base)
 }
+
+// The viewer will take this letter from some other font, and may draw a symbol as an emoji.
+fn guess_width(letter: Char) -> Int {
+  if unicode.category(letter) is :other_symbol { return emoji_width }
+  if unicode.is_lower(letter) { 720 } else { em }
+}
+
+const emoji_width = 1300
+
+const width_of: Map<Char, Int> = Map.of_pairs(
+  widths.flat_map(((width, group)) => group.char_list().map(letter => (letter, width)))
+)
+
+// These are rounded up. A letter with an accent is only listed if that changes its width.
+const widths: List<(Int, Text)> = [
+  (252, "'′"),
+  (280, " ,./I\\ijl|¦·ıłſΙιІіј‘’‚‛"),
+  (308, "ї"),
+  (336, "!()-:;[]`ft¡¨²³´¸¹ŧ‐‑‹›‾"),
+  (364, "•"),
+  (392, "*r\{}ªºľ"),
+  (420, "°г"),
+  (448, "ξτґ"),
+  (476, "\"Ίεζ"),
+  (504, "zŀťзктҐ“”„\u{2033}ℓ"),
+  (532, "ς"),
+  (560, "#$0123456789J_aceksvxy¢£¤¥§«¯±¶»÷ĳĸƒγθκλνЈаесухэєѕ–‗†‡€"),
+  (588, "+<=>^~¬µ×υχГчя"),
+  (616, "?FLTZbdghnopqu¿ßðøþđħĿŁŋŦΓΖΣΤαβδημοКТвинопрцьђћџѳ‼"),
+  (644, "ΞρЗУбдл"),
+  (672, "EPSVXYÞΕΛΡΥΧЅЕРХ"),
+  (700, "σ"),
+  (728, "&ABCDHKNRUÐďĐĦŉŊΑΒΔΗΚΝΠφЄЏАБВДИЛНПСЧЬЭЯж"),
+  (756, "©®ψЦмъ"),
+  (784, "GOQwØΘΟπОѲ"),
+  (812, "ĲΨΩ"),
+  (840, "M¼½¾ΌΏΜΦМш⅛⅜⅝⅞"),
+  (868, "ΈωФщыю"),
+  (896, "%mæЂЋЪф"),
+  (924, "ΉЖњ"),
+  (952, "WœΎ"),
+  (980, "@Ыљ"),
+  (1008, "ÆŒШ—―…‰"),
+  (1036, "ЩЮ"),
+  (1064, "Њ"),
+  (1120, "Љ№"),
+]
 
 test "lines break at spaces" {
   expect wrap("I put on  the cape", 20, 160) == ["I put on the", "cape"]
