@@ -125,3 +125,9 @@ test "a word that fits on its card isn't broken" {
 test "a row of hands stays inside its card" {
   measures.expect_legible(seen.cards(draw("step hello: 🖐🖐🖐🖐🖐🖐🖐", :a3, 4))[0])
 }
+
+test "a road that's billions of units long is drawn" {
+  road = drawing.straight(point(0, 0), point(3_000_000_000, 4_000_000_000))
+  expect outline(road) == "M0 0L3000000000 4000000000"
+  expect distance(road.points[0], road.points[1]) == 5_000_000_000
+}
