@@ -120,7 +120,9 @@ fn arrows(straight: Straight, style: RoadStyle) -> List<Html> {
   })
 }
 
-fn distance(a: Point, b: Point) -> Int { ((b.x - a.x).pow(2) + (b.y - a.y).pow(2)).isqrt() }
+fn distance(a: Point, b: Point) -> Int {
+  F64(b.x - a.x).hypot(F64(b.y - a.y)).floor().to_int() else panic("no page is that large")
+}
 
 // Returns the point that's `part` out of `whole` of the way.
 fn toward(from: Point, to: Point, part: Int, whole: Int) -> Point {
