@@ -131,3 +131,11 @@ test "a road that's billions of units long is drawn" {
   expect outline(road) == "M0 0L3000000000 4000000000"
   expect distance(road.points[0], road.points[1]) == 5_000_000_000
 }
+
+test "the arrows of a choice of seven don't run together" {
+  options = List.filled_by(7, index => "step s{index}, picture toy: Toy\n").join("or\n")
+  spots = draw("choice\n{options}end", :a3, 4)[0].arrows.map(each => point(each.at.x, each.at.y))
+  for index, at in spots {
+    expect spots[..index].all(other => distance(at, other) >= 22)
+  }
+}
