@@ -164,10 +164,16 @@ pub fn expect_words(labels: [Label], words: Str, room: Int) {
   expect rest == ""
 }
 
+const arrow_length = 32
+
 // Every arrow can be seen and points along its road, and every row has one.
 pub fn expect_arrows(page: Seen) {
   all = page.lines.flat_map(line => stretches(line))
-  for arrow in page.arrows {
+  for index, arrow in page.arrows {
+    for other in page.arrows[..index] {
+      expect (other.at.x - arrow.at.x).pow(2) + (other.at.y - arrow.at.y).pow(2) >= arrow_length.pow(2)
+    }
+
     under = all.min_by(stretch => stretch.distance_to(arrow.at)) else panic("there are no roads")
     bearing = F64(under.to.y - under.from.y).atan2(F64(under.to.x - under.from.x))
     expect under.distance_to(arrow.at) < 2.0
