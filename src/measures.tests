@@ -171,7 +171,8 @@ pub fn expect_arrows(page: Seen) {
   all = page.lines.flat_map(line => stretches(line))
   for index, arrow in page.arrows {
     for other in page.arrows[..index] {
-      expect (other.at.x - arrow.at.x).pow(2) + (other.at.y - arrow.at.y).pow(2) >= arrow_length.pow(2)
+      expect (other.at.x - arrow.at.x).pow(2) + (other.at.y - arrow.at.y).pow(2)
+        >= arrow_length.pow(2)
     }
 
     under = all.min_by(stretch => stretch.distance_to(arrow.at)) else panic("there are no roads")

@@ -57,13 +57,13 @@ fn roads(all: [Road], style: RoadStyle) -> Html {
   signposts = all
     .flat_map(road => straights(road))
     .filter(straight => style is :main or straight.from.x == straight.to.x)
-    .flat_map(straight => arrows(straight, style))
+    .flat_map(straight => arrows(straight))
   """
     <g fill="none" stroke-linecap="round" stroke="{style.edge}" stroke-width="{style.width + 5}">
     {edges}</g>
     <g fill="none" stroke-linecap="round" stroke="{style.fill}" stroke-width="{style.width}">
     {surfaces}</g>
-    {signposts}
+    {uncrowded(signposts).map(each => arrow(each, style))}
     """
 }
 
@@ -101,23 +101,47 @@ fn outline(road: Road) -> Text {
   data
 }
 
+data Arrow { at: Point, degrees: F64 }
+
+const arrow_length = 32
 const min_arrow_room = 24
 const arrow_spacing = 220
 
 // A choice's roads grow with its options, so without this its arrows would grow with their square.
 const max_arrows_in_line = 8
 
-fn arrows(straight: Straight, style: RoadStyle) -> List<Html> {
+fn arrows(straight: Straight) -> List<Arrow> {
   Straight { from, to } = straight
   length = distance(from, to)
   if length < min_arrow_room { return [] }
 
-  angle = F64(to.y - from.y).atan2(F64(to.x - from.x)).to_degrees().to_fixed(0)
+  degrees = F64(to.y - from.y).atan2(F64(to.x - from.x)).to_degrees()
   count = min(length.ceil_div(arrow_spacing), max_arrows_in_line)
-  List.filled_by(count, index => {
-    at = toward(from, to, 2 * index + 1, 2 * count)
-    "<path class=\"arrow\" transform=\"translate({pair(at)}) rotate({angle})\" d=\"{style.arrow}\"/>\n"
-  })
+  List.filled_by(count, index => Arrow { at: toward(from, to, 2 * index + 1, 2 * count), degrees })
+}
+
+// Leaves out each arrow that could touch an earlier one, as where a large choice's roads meet.
+fn uncrowded(all: [Arrow]) -> List<Arrow> {
+  var kept = List<Arrow>(), by_square = Map<(Int, Int), List<Point>>()
+  for each in all {
+    (column, row) = (each.at.x / arrow_length, each.at.y / arrow_length)
+    around = List.filled_by(9, index => (column + index % 3 - 1, row + index / 3 - 1))
+    is_crowded = around.any(square => {
+      by_square.get(square) is some(others)
+        and others.any(other => distance(each.at, other) < arrow_length)
+    })
+
+    if not is_crowded {
+      by_square.get_or_insert((column, row), []).push(each.at)
+      kept.push(each)
+    }
+  }
+
+  kept
+}
+
+fn arrow(shown: Arrow, style: RoadStyle) -> Html {
+  "<path class=\"arrow\" transform=\"translate({pair(shown.at)}) rotate({shown.degrees.to_fixed(0)})\" d=\"{style.arrow}\"/>\n"
 }
 
 fn distance(a: Point, b: Point) -> Int {
