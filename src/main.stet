@@ -39,6 +39,9 @@ fn main() -> u8 {
 }
 
 fn draw(file: Path, settings: Draw) -> u8 {
+  // Staff are never told that all is well while the folder still has another child's pages.
+  claim if result == 0 { saving.save returned _ }
+
   // What's saved is laid out from what skipping left, with the file's skips and the command's.
   claim before saving.save(_, booklet) {
     last pages.lay_out returned laid_out and identical(laid_out, booklet)

@@ -109,6 +109,17 @@ test "a refusal leaves an earlier run's pages as they were" with scenarios {
   })
 }
 
+test "staff are told when the pages can't be saved" with scenarios {
+  scenarios.run(main, autostart: false, files: [("in", salon), ("out/page-1.svg", "mine")], () => {
+    expect run_command("draw in -o out") == CommandResult {
+      exit_code: 3,
+      stderr: "haircut-path: page-1.svg in that folder wasn't drawn by this program, so nothing was saved\n",
+    }
+
+    expect page(1) == "mine"
+  })
+}
+
 test "two runs that save to one folder don't mix their pages" with scenarios {
   scenarios.run(main, autostart: false, files: [("in", salon)], () => {
     check_concurrent("draw in -o out --across 1", "draw in -o out --skip wash")
