@@ -12,9 +12,7 @@ fn stretches(line: Line) -> List<Stretch> {
   })
 }
 
-fn half_width(line: Line) -> F64 {
-  if line.is_side { 12.5 } else { 17.5 }
-}
+fn half_width(line: Line) -> F64 { F64(line.width) / 2.0 }
 
 fn Stretch.distance_to(self, spot: Spot) -> F64 {
   (dx, dy) = (F64(@to.x - @from.x), F64(@to.y - @from.y))
@@ -166,7 +164,7 @@ pub fn expect_words(labels: [Label], words: Str, room: Int) {
 
 const arrow_length = 32
 
-// Every arrow can be seen and points along its road, and every row has one.
+// Every arrow can be seen and points along its road, and every row and loop has one.
 pub fn expect_arrows(page: Seen) {
   all = page.lines.flat_map(line => stretches(line))
   for index, arrow in page.arrows {
@@ -180,6 +178,11 @@ pub fn expect_arrows(page: Seen) {
     expect under.distance_to(arrow.at) < 2.0
     expect (bearing - F64(arrow.degrees).to_radians()).cos() > 0.99
     expect not page.things.any(thing => is_inside(arrow.at, thing))
+  }
+
+  for line in page.lines.filter(line => line.is_side) {
+    own = stretches(line)
+    expect page.arrows.any(arrow => own.any(stretch => stretch.distance_to(arrow.at) < 2.0))
   }
 
   // The first row heads right, and each turn leads down to one that heads the other way.

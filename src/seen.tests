@@ -3,8 +3,8 @@
 
 pub data Spot { x: Int, y: Int }
 
-// A curve is replaced by a few short lines.
-pub data Line { spots: List<Spot>, is_side: Bool }
+// A curve is replaced by a few short lines. `width` includes the road's edges.
+pub data Line { spots: List<Spot>, is_side: Bool, width: Int }
 
 pub data Area { left: Int, top: Int, right: Int, bottom: Int }
 
@@ -42,12 +42,20 @@ pub data Seen {
 pub fn Seen.new(svg: Str) -> Seen {
   [_, _, width, height] =
     numbers(attribute(svg, "viewBox")) else panic("a viewBox has four numbers")
-  var lines = List<Line>(), arrows = List<Arrow>()
-  for row in svg.lines().filter(row => row.contains("<path class=")) {
-    match attribute(row, "class") {
-      "main" => lines.push(Line { spots: spots_of(attribute(row, "d")), is_side: false })
-      "side" => lines.push(Line { spots: spots_of(attribute(row, "d")), is_side: true })
+  var lines = List<Line>(), arrows = List<Arrow>(), pen_width = 0, edge_width = 0
+  for row in svg.lines() {
+    if row.starts_with("<g ") { pen_width = number(row, "stroke-width") }
+    if not row.contains("<path class=") { continue }
+
+    class = attribute(row, "class")
+    match class {
+      "edge" => edge_width = pen_width
+      "main" | "side" => {
+        spots = spots_of(attribute(row, "d"))
+        lines.push(Line { spots, is_side: class == "side", width: max(pen_width, edge_width) })
+      }
       "arrow" => {
+        expect_points_right(attribute(row, "d"))
         [x, y, degrees] = numbers(attribute(row, "transform")) else panic("an arrow has three")
         arrows.push(Arrow { at: Spot { x, y }, degrees })
       }
@@ -104,6 +112,25 @@ fn spots_of(data: Str) -> List<Spot> {
 
   spots.dedup()
   spots
+}
+
+// Before it's rotated, an arrow has one corner at its right end, and a flat tail at its left.
+fn expect_points_right(data: Str) {
+  var corners = List<Spot>(), at = Spot { x: 0, y: 0 }
+  for command in data.replace("L", ";L").replace("H", ";H").replace("V", ";V").split(';') {
+    at = match numbers(command) {
+      [x, y] => Spot { x, y }
+      [x] if command.starts_with("H") => Spot { ..at, x }
+      [y] if command.starts_with("V") => Spot { ..at, y }
+      else => panic("an arrow is straight lines")
+    }
+
+    corners.push(at)
+  }
+
+  corners.sort_by(corner => corner.x)
+  tip = corners[corners.size - 1]
+  expect tip.y == 0 and corners[corners.size - 2].x < tip.x and corners[0].x == corners[1].x
 }
 
 fn thing_of(group: Str) -> Thing {
