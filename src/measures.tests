@@ -80,12 +80,7 @@ pub fn expect_nothing_covered(page: Seen) {
   for index, thing in page.things {
     expect 20 <= thing.left and thing.right <= page.width - 20
     expect page.title_bottom < thing.top and thing.bottom < page.footer_top
-    for other in page.things[..index] {
-      expect other.right < thing.left
-        or thing.right < other.left
-        or other.bottom < thing.top
-        or thing.bottom < other.top
-    }
+    for other in page.things[..index] { expect are_apart(area_around(thing), area_around(other)) }
 
     for line in page.lines {
       is_its_own = thing.is_met_at(line.first()) or thing.is_met_at(line.last())
@@ -138,6 +133,37 @@ pub fn expect_legible(card: Thing) {
   }
 
   expect_stacked([picture] + card.labels.map(label => area_of(label)) + card.check_boxes, inside)
+}
+
+fn area_around(thing: Thing) -> Area {
+  Area { left: thing.left, top: thing.top, right: thing.right, bottom: thing.bottom }
+}
+
+fn are_apart(a: Area, b: Area) -> Bool {
+  a.right < b.left or b.right < a.left or a.bottom < b.top or b.bottom < a.top
+}
+
+// A sign's words are on it, and each option after a choice's first has an "or" that's in the clear.
+pub fn expect_signs(page: Seen) {
+  var later_options = 0
+  for sign in page.things.filter(thing => thing.kind == "sign") {
+    expect_stacked(sign.labels.map(label => area_of(label)), area_around(sign))
+    if sign.words == "I choose" {
+      later_options += page.lines.count(line => sign.is_met_at(line.first())) - 1
+    }
+  }
+
+  expect page.loose_labels.size == later_options
+  for label in page.loose_labels {
+    area = area_of(label)
+    expect label.text == "or" and page.things.all(thing => are_apart(area, area_around(thing)))
+
+    middle = Spot { x: label.at.x, y: (area.top + area.bottom) / 2 }
+    for line in page.lines {
+      room = half_width(line) + F64(label.size) / 2.0
+      expect stretches(line).all(stretch => stretch.distance_to(middle) > room)
+    }
+  }
 }
 
 pub fn expect_title_fits(page: Seen) {

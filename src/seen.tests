@@ -37,6 +37,8 @@ pub data Seen {
   lines: List<Line>,
   things: List<Thing>,
   arrows: List<Arrow>,
+  // These aren't the title, the page's number or part of a thing.
+  loose_labels: List<Label>,
 }
 
 pub fn Seen.new(svg: Str) -> Seen {
@@ -78,7 +80,10 @@ pub fn Seen.new(svg: Str) -> Seen {
   footer = labels[labels.size - 1]
   expect footer.at.y < height
 
-  Seen { width, title, title_bottom, footer_top: footer.at.y - footer.size, lines, things, arrows }
+  placed = Set.of(title + [footer] + things.flat_map(thing => thing.labels))
+  loose_labels = labels.filter(label => not placed.has(label))
+  footer_top = footer.at.y - footer.size
+  Seen { width, title, title_bottom, footer_top, lines, things, arrows, loose_labels }
 }
 
 fn attribute(element: Str, name: Str) -> Str {

@@ -45,6 +45,7 @@ test "nothing crosses or is covered, and arrows show the way" (
     measures.expect_no_crossing(drawn)
     measures.expect_nothing_covered(drawn)
     measures.expect_arrows(drawn)
+    measures.expect_signs(drawn)
   }
 }
 
