@@ -46,7 +46,9 @@ Proved of skipping, for any visit that has been read:
 - Every other step is kept, in the order and the option that it was written in. So is every other break, unless its option has no step left.
 - A choice stays a choice while two of its options have a step left, and no option is ever offered without one.
 - Skipping refuses a visit if a skip matches nothing or no step would be left, and not otherwise.
-- `draw` skips both what the file says and what `--skip` says, lays out only what's left, and passes that layout on to be saved.
+- `draw` skips both what the file says and what `--skip` says, lays out only what's left, and passes that layout on to be saved. It only exits with 0 if saving succeeded.
+
+These proofs know a step by its name. That no two share one is checked as the file is read, which is only tested.
 
 Proved of the layout, which says where each card, sign and road goes:
 - Each step and break that's kept has one card, and there are no other cards.
@@ -60,10 +62,11 @@ The layout's proofs take a road as a thin line with sharp corners, and stop befo
 
 Only tested:
 - Reading the file and the options, and which mistakes in them are refused.
-- That the SVG keeps the rules above, with roads at their full width and their corners rounded. The tests make up visits, follow the path in their SVG, and compare it with a model of the spec. That also shows that there's no stray road, and no junction where there shouldn't be one.
+- That the SVG keeps the rules above, with roads at their full width and their corners rounded. The tests make up visits, follow the path in their SVG, and compare it with a model of the spec. That also shows that there's no stray road, and no junction where there shouldn't be one. Roads that share a fork or a join are only tested as thin lines, and in a large choice they do run together for some way.
 - That every card shows its own picture. The tests know a picture by src/golden/pictures.svg, which was checked by eye.
 - That a card has all of its words, inside it and clear of its picture and its check box, and that the whole title is on the page.
-- That cards, signs and roads are on the paper, that nothing covers a sign, and that arrows point the right way in every row.
+- That cards, signs and roads are on the paper, that nothing covers a sign or an "or", and that arrows point the right way in every row and loop, clear of each other.
 - That the saved files are those pages, and that an earlier run's pages are never found among them, even after a crash or with two runs at once.
+- That someone else's files are never removed. The compiler does check that a page is only ever saved under a name that's free.
 
-Words are fitted to their cards by an estimate of Arial's widths. The tests compare that with the real widths of ASCII and of some other Latin, Greek and Cyrillic letters, so another script or a much wider font may overflow a card.
+Words are fitted to their cards by Arial's widths, which are tested for the common Latin, Greek and Cyrillic letters and for emoji. For other scripts the widths are a guess, so a word may be broken though it fits, or overflow its card, as it may in a much wider font.
