@@ -40,6 +40,11 @@ skip wash
 - A **choice** has two or more options, with `or` between them. An option has at least one step, and may have breaks and choices of its own.
 - **skip**, like `--skip`, names steps, breaks or pictures to leave out. A name that matches nothing is refused, in case it's misspelled.
 
+Three things to watch for:
+- Put a step that belongs to just one option inside that option. A step may need a later step, or one in a choice, but if the towel comes after the choice of wash or spray, a child who picks the spray is led to it too.
+- A card's words aren't searched for skipped things, so "No clippers today" is drawn for a child who skips the clippers.
+- Right-to-left scripts, such as Arabic and Hebrew, aren't supported.
+
 ## What's proved, and what's tested
 Proved of skipping, for any visit that has been read:
 - Nothing is kept that's skipped, or that needs a skipped step, directly or through others.
