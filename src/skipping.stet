@@ -1,5 +1,6 @@
 // Takes what a child skips out of a path, and joins up what's left.
 import system
+import ./needs
 import ./visit { Part, Stop, all_stops, stops_in }
 
 // `path` is all that the rest of the program gets, so it can't draw what was left out.
@@ -107,86 +108,8 @@ pub fn explain(path: [Part], skips: [Text], made: Plan) -> List<Text> {
 fn find_skipped(stops: [Stop], skips: [Text]) -> Set<Text> {
   claim is_least_closed(result, stops, skips)
 
-  dependents = find_dependents(stops)
-  var skipped = Set<Text>(), pending = List<Text>()
-  for at, stop in stops {
-    invariant every name: Text { skipped.has(name) == pending.has(name) }
-    invariant every done in stops[..at] {
-      if is_asked(done, skips) { skipped.has(done.name) }
-    }
-
-    invariant is_forced(skipped, stops, skips)
-
-    if skips.has(stop.name) or skips.has(stop.picture.name) {
-      skipped.add(stop.name)
-      pending.push(stop.name)
-    }
-  }
-
-  while pending.pop() is some(name) {
-    invariant every waiting in pending { skipped.has(waiting) }
-    invariant every stop in stops {
-      if is_asked(stop, skips) { skipped.has(stop.name) }
-    }
-
-    invariant every stop in stops {
-      every need in stop.needs {
-        if skipped.has(need) { skipped.has(stop.name) or pending.has(need) }
-      }
-    }
-
-    invariant is_forced(skipped, stops, skips)
-
-    names = dependents.get(name) else continue
-    for dependent in names {
-      invariant skipped.has(name)
-      invariant every waiting in pending { skipped.has(waiting) }
-      invariant every stop in stops {
-        if is_asked(stop, skips) { skipped.has(stop.name) }
-      }
-
-      invariant every stop in stops {
-        every need in stop.needs {
-          if skipped.has(need) {
-            skipped.has(stop.name) or pending.has(need) or (need == name and _rest.has(stop.name))
-          }
-        }
-      }
-
-      invariant is_forced(skipped, stops, skips)
-
-      if skipped.add(dependent) { pending.push(dependent) }
-    }
-  }
-
-  skipped
-}
-
-// Returns, for each step that's needed, the names of the stops that need it.
-fn find_dependents(stops: [Stop]) -> Map<Text, Set<Text>> {
-  claim every need: Text, name: Text {
-    links(result, need, name) == any stop in stops { stop.name == name and stop.needs.has(need) }
-  }
-
-  var dependents = Map<Text, Set<Text>>()
-  for at, stop in stops {
-    invariant every need: Text, name: Text {
-      links(dependents, need, name)
-        == any done in stops[..at] { done.name == name and done.needs.has(need) }
-    }
-
-    for index, needed in stop.needs {
-      invariant every need: Text, name: Text {
-        links(dependents, need, name)
-          == ((any done in stops[..at] { done.name == name and done.needs.has(need) })
-            or (stop.name == name and stop.needs[..index].has(need)))
-      }
-
-      dependents.get_or_insert(needed, Set()).add(stop.name)
-    }
-  }
-
-  dependents
+  asked = stops.filter(stop => skips.has(stop.name) or skips.has(stop.picture.name))
+  needs.with_dependents(Set.of(asked.map(stop => stop.name)), stops)
 }
 
 fn without(path: [Part], skipped: Set<Text>) -> List<Part> {
@@ -369,10 +292,6 @@ spec fn option_lines_left(
   options.flat_map(option => {
     if has_step_left(option, skipped) { heading + lines_left_in(option, skipped) } else { [] }
   })
-}
-
-spec fn links(dependents: Map<Text, Set<Text>>, need: Text, name: Text) -> Bool {
-  dependents.get(need) is some(names) and names.has(name)
 }
 
 spec fn is_pruned(kept: [Part], path: [Part], skipped: Set<Text>) -> Bool {
