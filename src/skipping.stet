@@ -4,7 +4,8 @@ import ./needs
 import ./visit { Part, Stop, all_stops, stops_in }
 
 // `path` is all that the rest of the program gets, so it can't draw what was left out.
-pub data Plan { path: List<Part>, skipped: Set<Text> }
+// `skipped` includes `untried`, the stand-ins whose place was filled before their turn came.
+pub data Plan { path: List<Part>, skipped: Set<Text>, untried: Set<Text> }
 
 pub type Refusal = unknown_skip(Text) | no_steps
 
@@ -18,7 +19,8 @@ pub Refusal is Shown {
   }
 }
 
-// Returns the path without the stops that `skips` names, or any that depend on those.
+// Returns the path without the stops that `skips` names, the stand-ins that aren't called for, or
+// any stop that depends on one of those.
 pub fn plan(path: [Part], skips: [Text]) -> Plan {
   // Nothing that the child asked to skip is shown, and nor is anything that needs a missing step.
   claim if succeeds {
@@ -73,7 +75,9 @@ pub fn plan(path: [Part], skips: [Text]) -> Plan {
     }
   }
 
-  skipped = find_skipped(stops, skips)
+  ruled_out = find_ruled_out(stops, skips)
+  untried = find_untried(stops, ruled_out)
+  skipped = ruled_out.union(needs.with_dependents(untried, stops))
   prove if skips.is_empty() and has_real_choices(path) {
     lines_left_in(path, skipped) == lines_in(path)
   } by {
@@ -83,33 +87,57 @@ pub fn plan(path: [Part], skips: [Text]) -> Plan {
 
   kept = without(path, skipped)
   if not has_step(kept) { fail Refusal.no_steps }
-  Plan { path: kept, skipped }
+  Plan { path: kept, skipped, untried }
 }
 
-// Returns a line for each stop that the plan leaves out, which says why.
+// Returns a line for each stand-in that's drawn, and for each stop that was tried and left out.
 pub fn explain(path: [Part], skips: [Text], made: Plan) -> List<Text> {
   shown = Set.of(list_stops(made.path).map(stop => stop.name))
-  list_stops(path).filter(stop => not shown.has(stop.name)).map(stop => {
-    missing = stop.needs.filter(need => made.skipped.has(need))
-    reason = if skips.has(stop.name) {
-      "is skipped"
-    } else if skips.has(stop.picture.name) {
-      "shows the skipped picture {stop.picture.name}"
-    } else if not missing.is_empty() {
-      "needs {missing.join(" and ")}"
-    } else {
-      "is in an option that has no step left"
+  var report = List<Text>()
+  for stop in list_stops(path) {
+    if shown.has(stop.name) {
+      if stop.replaces is some(step) { report.push("Drew {stop.name} in place of {step}.") }
+    } else if not made.untried.has(stop.name) {
+      report.push("Left out {stop.name}, which {why_left_out(stop, skips, made.skipped)}.")
     }
+  }
 
-    "Left out {stop.name}, which {reason}."
-  })
+  report
 }
 
-fn find_skipped(stops: [Stop], skips: [Text]) -> Set<Text> {
+fn why_left_out(stop: Stop, skips: [Text], skipped: Set<Text>) -> Text {
+  missing = stop.needs.filter(need => skipped.has(need))
+  if skips.has(stop.name) {
+    "is skipped"
+  } else if skips.has(stop.picture.name) {
+    "shows the skipped picture {stop.picture.name}"
+  } else if not missing.is_empty() {
+    "needs {missing.join(" and ")}"
+  } else {
+    "is in an option that has no step left"
+  }
+}
+
+fn find_ruled_out(stops: [Stop], skips: [Text]) -> Set<Text> {
   claim is_least_closed(result, stops, skips)
 
   asked = stops.filter(stop => skips.has(stop.name) or skips.has(stop.picture.name))
   needs.with_dependents(Set.of(asked.map(stop => stop.name)), stops)
+}
+
+// A place is filled by the first of its step and stand-ins that isn't ruled out. Returns the
+// stand-ins that come after that one.
+fn find_untried(stops: [Stop], ruled_out: Set<Text>) -> Set<Text> {
+  var untried = Set<Text>(), is_filled = false
+  for stop in stops {
+    if stop.replaces is not none and is_filled {
+      untried.add(stop.name)
+    } else {
+      is_filled = not ruled_out.has(stop.name)
+    }
+  }
+
+  untried
 }
 
 fn without(path: [Part], skipped: Set<Text>) -> List<Part> {

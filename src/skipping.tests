@@ -85,3 +85,57 @@ test "staff are told why each stop was left out" {
     "Left out brush, which needs clippers and cape.",
   ]
 }
+
+const drying = """
+  step hang, picture door, needs towel: .
+  step chair: .
+  step dryer, needs chair: .
+  instead towel, needs comb: .
+  instead air, picture wait: .
+  break toy, needs air: .
+  step brush, needs dryer: .
+  step comb: .
+  """
+
+fn report(text: Str, skips: [Text]) -> List<Text> {
+  path = visit.parse(text).path
+  explain(path, skips, plan(path, skips))
+}
+
+test "a place goes to its step, or else to the first stand-in that isn't ruled out" {
+  expect skip(drying, []) == "chair dryer brush comb"
+  expect skip(drying, ["dryer"]) == "hang chair towel comb"
+  expect skip(drying, ["chair"]) == "hang towel comb"
+  expect skip(drying, ["dryer", "towel"]) == "chair air *toy comb"
+  expect skip(drying, ["dryer", "comb"]) == "chair air *toy"
+  expect skip(drying, ["dryer", "towel", each("air", "wait")]) == "chair comb"
+}
+
+test "a stand-in that needs its own step is never drawn" {
+  text = "step dryer: .\ninstead towel, needs dryer: .\ninstead wait: ."
+  expect skip(text, []) == "dryer"
+  expect skip(text, ["dryer"]) == "wait"
+}
+
+test "a stand-in that isn't tried doesn't take its picture from other steps" {
+  expect skip("step dryer: .\ninstead towel: .\nstep neck, picture towel: .", []) == "dryer neck"
+}
+
+test "a stand-in keeps its option, and that option's breaks" {
+  text = "choice\nstep wash: .\ninstead towel: .\nbreak toy: .\nor\nstep spray: .\nend"
+  expect skip(text, ["wash"]) == "(towel *toy | spray)"
+  expect skip(text, ["wash", "towel"]) == "spray"
+}
+
+test "staff are told of each stand-in that was tried, and of no other" {
+  expect report(drying, ["towel", "wait"])
+    == ["Left out hang, which needs towel.", "Left out toy, which needs air."]
+  expect report(drying, ["dryer", "comb"]) == [
+    "Left out hang, which needs towel.",
+    "Left out dryer, which is skipped.",
+    "Left out towel, which needs comb.",
+    "Drew air in place of dryer.",
+    "Left out brush, which needs dryer.",
+    "Left out comb, which is skipped.",
+  ]
+}

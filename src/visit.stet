@@ -3,8 +3,17 @@ import system
 import unicode
 import ./pictures { Picture }
 
-// A step or a break. `needs` has the names of the steps that it depends on.
-pub data Stop { name: Text, picture: Picture, words: Text, needs: List<Text> }
+// A step or a break. A stand-in is a step too, and follows the one that it replaces.
+pub data Stop {
+  name: Text,
+  picture: Picture,
+  words: Text,
+  needs: List<Text>,  // These are the names of the steps that it depends on.
+  replaces: Text? = none,
+}
+
+// A step and its stand-ins share one place on the path, which goes by the step's name.
+pub fn Stop.place(self) -> Text { @replaces else @name }
 
 // A pause is what staff call a break. A choice has a path for each of its options, and whatever
 // follows it follows them all, so there's no way to write one that doesn't rejoin.
@@ -36,6 +45,7 @@ pub type Problem =
   | bad_detail(Text)
   | unknown_picture(Text)
   | unknown_step(Text)
+  | stray_stand_in
   | outside_choice(Text)
   | unended_choice
   | single_option
@@ -47,8 +57,7 @@ pub data Mistake { line_number: Int, problem: Problem }
 pub Mistake is Shown {
   fn text(self) -> LogLine {
     message = match @problem {
-      :unknown_keyword(word) =>
-        "a line begins with title, step, break, choice, or, end or skip, and not \"{word}\""
+      :unknown_keyword(word) => "a line begins with title, step, instead, break, choice, or, end or skip, and not \"{word}\""
       :unexpected_words(keyword) => "\"{keyword}\" goes on a line by itself"
       :missing_words => "some words are missing, as in \"step cape: I put on the cape\""
       :second_title => "the visit already has a title"
@@ -58,6 +67,7 @@ pub Mistake is Shown {
         "expected one \"picture NAME\" or \"needs NAME...\" after the comma, and not \"{detail}\""
       :unknown_picture(name) => "no picture is called \"{name}\", so pick one with \", picture NAME\" (the pictures command shows them all)"
       :unknown_step(name) => "this needs \"{name}\", but no step has that name"
+      :stray_stand_in => "\"instead\" goes straight after a step, or after another \"instead\""
       :outside_choice(keyword) => "\"{keyword}\" isn't inside a choice"
       :unended_choice => "this choice has no \"end\""
       :single_option => "this choice needs a second option, after an \"or\""
@@ -115,6 +125,8 @@ type Reader {
   // This is the latest option of the innermost open choice, if there is one.
   path: List<Part> = [],
   open: List<OpenChoice> = [],
+  // An "instead" on the next line would stand in for this step.
+  step_above: Text? = none,
 }
 
 fn Reader.read_line(edit self, line_number: Int, line: Str) {
@@ -124,17 +136,16 @@ fn Reader.read_line(edit self, line_number: Int, line: Str) {
 
   keyword = first.lower_ascii()
   rest = words[1..].join(" ")
+  step_above = @step_above.take()
   match keyword {
     "choice" | "or" | "end" if not rest.is_empty() => fail Problem.unexpected_words(keyword)
-    "title" | "skip" | "step" | "break" if rest.is_empty() => fail Problem.missing_words
+    "title" | "skip" | "step" | "instead" | "break" if rest.is_empty() => fail Problem.missing_words
     "title" if @title is not none => fail Problem.second_title
     "title" => @title = rest
     "skip" => @skips.append(unicode.words(rest.replace(",", " ")).map(name => name_key(name)))
-    "step" => {
-      stop = @read_stop(line_number, rest, usual_picture: none)
-      @step_names.add(stop.name)
-      @path.push(:step(stop))
-    }
+    "step" => @read_step(line_number, rest, replaces: none)
+    "instead" if step_above is none => fail Problem.stray_stand_in
+    "instead" => @read_step(line_number, rest, replaces: step_above)
     "break" => {
       stop = @read_stop(line_number, rest, usual_picture: :pause)
       @path.push(:pause(stop))
@@ -144,6 +155,13 @@ fn Reader.read_line(edit self, line_number: Int, line: Str) {
     "end" => @end_choice()
     else => fail Problem.unknown_keyword(first)
   }
+}
+
+fn Reader.read_step(edit self, line_number: Int, text: Str, replaces: Text?) {
+  stop = Stop { ..@read_stop(line_number, text, usual_picture: none), replaces }
+  @step_names.add(stop.name)
+  @step_above = stop.place()
+  @path.push(:step(stop))
 }
 
 // Reads text such as "dry, picture towel, needs wash: We pat my hair dry". A stop that names no

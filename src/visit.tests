@@ -73,6 +73,13 @@ test "a choice may hold another" {
   expect parse(text).path == [:choice([[inner], [:step(stop("no", :no, "c"))]])]
 }
 
+test "a stand-in replaces the step above it, past blank lines, comments and other stand-ins" {
+  path = parse("step dryer: a\n\n# Or:\nInstead towel: b\ninstead wait: c\nstep home: d").path
+  [:step(dryer), :step(towel), :step(wait), :step(home)] = path else panic("four steps")
+  expect dryer.replaces is none and home.replaces is none
+  expect towel.replaces == "dryer" and wait.replaces == "dryer"
+}
+
 test "a name may be a word of Hindi, Thai or Turkish" {
   expect parse("step {each("कंघी", "หวี", "İz")}, picture comb: a").path.size == 1
 }
@@ -121,6 +128,22 @@ test "a mistake is reported with its line" {
   expect_mistake("choice\nstep toy: a\nend", 3, :single_option)
   expect_mistake("choice\nstep toy: a\nor\nbreak book: b\nend", 5, :option_without_step)
   expect_mistake("choice\n".repeat(101), 101, :too_deep)
+}
+
+test "a stand-in has to follow a step, and is written like one" {
+  above = each(
+    "",
+    "step cape: a\nbreak toy: b\n",
+    "step cape: a\nskip cape\n",
+    "step cape: a\ntitle b\n",
+    "step cape: a\nchoice\n",
+    "choice\nstep cape: a\nor\n",
+    "choice\nstep cape: a\nor\nstep toy: b\nend\n",
+  )
+  expect_mistake("{above}instead towel: c", above.lines().size + 1, :stray_stand_in)
+  expect_mistake("step cape: a\ninstead", 2, :missing_words)
+  expect_mistake("step cape: a\ninstead cape: b", 2, :repeated_name("cape"))
+  expect_mistake("step cape: a\ninstead shirt: b", 2, :unknown_picture("shirt"))
 }
 
 test "a damaged file is read or refused, and never crashes" (at: u16, length: u8, put: Text) {
