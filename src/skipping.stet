@@ -1,7 +1,7 @@
 // Takes what a child skips out of a path, and joins up what's left.
 import system
 import ./needs
-import ./visit { Part, Stop, all_stops, stops_in }
+import ./visit { Part, Stop, all_stops, list_stops, stops_in }
 
 // `path` is all that the rest of the program gets, so it can't draw what was left out.
 // `skipped` includes `untried`, the stand-ins whose place was filled before their turn came.
@@ -75,6 +75,7 @@ pub fn plan(path: [Part], skips: [Text]) -> Plan {
     }
   }
 
+  // No stand-in, or step that has one, depends on a stand-in, so one pass settles every place.
   ruled_out = find_ruled_out(stops, skips)
   untried = find_untried(stops, ruled_out)
   skipped = ruled_out.union(needs.with_dependents(untried, stops))
@@ -206,15 +207,6 @@ fn has_step(path: [Part]) -> Bool {
   claim result == not steps_in(path).is_empty()
 
   path.any(part => part is not :pause(_))
-}
-
-fn list_stops(path: [Part]) -> List<Stop> {
-  claim result == stops_in(path)
-
-  path.flat_map(part => match part {
-    :step(stop) | :pause(stop) => [stop]
-    :choice(options) => options.flat_map(option => list_stops(option))
-  })
 }
 
 // The rest of this file is the terms that the claims use.

@@ -1,10 +1,12 @@
 // A visit as the staff wrote it, and how its file is read.
 import system
 import unicode
+import ./needs { with_dependents }
 import ./pictures { Picture }
 
 // A step or a break. A stand-in is a step too, and follows the one that it replaces.
 pub data Stop {
+  line_number: Int,
   name: Text,
   picture: Picture,
   words: Text,
@@ -20,6 +22,15 @@ pub fn Stop.place(self) -> Text { @replaces else @name }
 pub type Part = step(Stop) | pause(Stop) | choice(List<List<Part>>)
 
 pub data Visit { title: Text, path: List<Part>, skips: List<Text> }
+
+pub fn list_stops(path: [Part]) -> List<Stop> {
+  claim result == stops_in(path)
+
+  path.flat_map(part => match part {
+    :step(stop) | :pause(stop) => [stop]
+    :choice(options) => options.flat_map(option => list_stops(option))
+  })
+}
 
 // For claims, these list the steps and breaks in the order that they were written.
 pub spec fn stops_in(path: [Part]) -> List<Stop> { path.flat_map(part => stops_of(part)) }
@@ -46,6 +57,7 @@ pub type Problem =
   | unknown_picture(Text)
   | unknown_step(Text)
   | stray_stand_in
+  | needs_stand_in
   | outside_choice(Text)
   | unended_choice
   | single_option
@@ -68,6 +80,8 @@ pub Mistake is Shown {
       :unknown_picture(name) => "no picture is called \"{name}\", so pick one with \", picture NAME\" (the pictures command shows them all)"
       :unknown_step(name) => "this needs \"{name}\", but no step has that name"
       :stray_stand_in => "\"instead\" goes straight after a step, or after another \"instead\""
+      :needs_stand_in =>
+        "a stand-in, or a step that has one, can't need a stand-in, even through other steps"
       :outside_choice(keyword) => "\"{keyword}\" isn't inside a choice"
       :unended_choice => "this choice has no \"end\""
       :single_option => "this choice needs a second option, after an \"or\""
@@ -192,7 +206,7 @@ fn Reader.read_stop(edit self, line_number: Int, text: Str, usual_picture: Pictu
 
   picture =
     chosen else Picture.from_name(name) else usual_picture else fail Problem.unknown_picture(name)
-  Stop { name, picture, words: words.trim(), needs }
+  Stop { line_number, name, picture, words: words.trim(), needs }
 }
 
 fn is_name(text: Str) -> Bool {
@@ -235,5 +249,19 @@ fn Reader.finish(take self) -> Visit {
     fail Mistake { line_number: need.line_number, problem: :unknown_step(need.name) }
   }
 
+  check_stand_ins(list_stops(@path))
   Visit { title: @title else default_title, path: @path, skips: @skips }
+}
+
+// What fills a place mustn't hang on which stand-ins are drawn. Otherwise a step could need its own
+// stand-in, and so be drawn only if it isn't.
+fn check_stand_ins(stops: [Stop]) {
+  stand_ins = Set.of(stops.filter(stop => stop.replaces is not none).map(stop => stop.name))
+  replaced = Set.of(stops.filter_map(stop => stop.replaces))
+  unsettled = with_dependents(stand_ins, stops)
+  for stop in stops {
+    if replaced.has(stop.place()) and stop.needs.any(need => unsettled.has(need)) {
+      fail Mistake { line_number: stop.line_number, problem: :needs_stand_in }
+    }
+  }
 }

@@ -18,24 +18,24 @@ const example = """
   skip wash
   """
 
-fn stop(name: Str, picture: Picture, words: Str, needs: [Text] = []) -> Stop {
-  Stop { name, picture, words, needs }
+fn stop(line_number: Int, name: Str, picture: Picture, words: Str, needs: [Text] = []) -> Stop {
+  Stop { line_number, name, picture, words, needs }
 }
 
 test "a file is read into a path" {
   expect parse(example) == Visit {
     title: "Sam's haircut",
     path: [
-      :step(stop("cape", :cape, "I put on the cape")),
+      :step(stop(4, "cape", :cape, "I put on the cape")),
       :choice([
-        [:step(stop("scissors", :scissors, "Snip: snip"))],
+        [:step(stop(6, "scissors", :scissors, "Snip: snip"))],
         [
-          :step(stop("ears", :headphones, "I wear ear defenders", ["clippers"])),
-          :step(stop("clippers", :clippers, "Buzz", ["cape", "ears"])),
-          :pause(stop("wiggle", :pause, "I can wiggle")),
+          :step(stop(8, "ears", :headphones, "I wear ear defenders", ["clippers"])),
+          :step(stop(9, "clippers", :clippers, "Buzz", ["cape", "ears"])),
+          :pause(stop(10, "wiggle", :pause, "I can wiggle")),
         ],
       ]),
-      :pause(stop("drink", :drink, "I can have a drink", ["cape"])),
+      :pause(stop(12, "drink", :drink, "I can have a drink", ["cape"])),
     ],
     skips: ["dryer", "gel", "wash"],
   }
@@ -69,8 +69,8 @@ test "a file reads the same however its lines end, and a mistake keeps its line"
 
 test "a choice may hold another" {
   text = "choice\nchoice\nstep toy: a\nor\nstep book: b\nend\nor\nstep no: c\nend"
-  inner = Part.choice([[:step(stop("toy", :toy, "a"))], [:step(stop("book", :book, "b"))]])
-  expect parse(text).path == [:choice([[inner], [:step(stop("no", :no, "c"))]])]
+  inner = Part.choice([[:step(stop(3, "toy", :toy, "a"))], [:step(stop(5, "book", :book, "b"))]])
+  expect parse(text).path == [:choice([[inner], [:step(stop(8, "no", :no, "c"))]])]
 }
 
 test "a stand-in replaces the step above it, past blank lines, comments and other stand-ins" {
@@ -144,6 +144,30 @@ test "a stand-in has to follow a step, and is written like one" {
   expect_mistake("step cape: a\ninstead", 2, :missing_words)
   expect_mistake("step cape: a\ninstead cape: b", 2, :repeated_name("cape"))
   expect_mistake("step cape: a\ninstead shirt: b", 2, :unknown_picture("shirt"))
+}
+
+test "the first stand-in, or step with one, that depends on a stand-in is a mistake" {
+  expect_mistake("step cape, needs towel: a\ninstead towel: b", 1, :needs_stand_in)
+  expect_mistake("step cape: a\ninstead towel, needs towel: b", 2, :needs_stand_in)
+  expect_mistake("step cape: a\ninstead towel: b\ninstead no, needs towel: c", 3, :needs_stand_in)
+
+  indirect = """
+    step comb, needs brush: a
+    step wash: b
+    instead spray, needs comb: c
+    step brush, needs gel: d
+    step gel, needs towel: e
+    instead no: f
+    step cape: g
+    instead towel: h
+    skip spray
+    """
+  expect_mistake(indirect, 3, :needs_stand_in)
+}
+
+test "needing a step that has a stand-in isn't needing the stand-in" {
+  text = "step wash: a\ninstead spray: b\nstep dryer, needs wash: c\ninstead towel, needs wash: d"
+  expect parse(text).path.size == 4
 }
 
 test "a damaged file is read or refused, and never crashes" (at: u16, length: u8, put: Text) {
