@@ -7,7 +7,7 @@ import ./drawing {
   Card, CardKind, Drawing, Mark, Point, Road, Spot, bent, point, sign_radius, spot, straight,
 }
 import ./routes { includes, is_lane, is_loop, leads, link, links, path_carries_over }
-import ./visit { Part, Stop, all_stops, stops_in, stops_of }
+import ./visit { Choice, Part, Stop, all_stops, stops_in, stops_of }
 
 // The path comes in at (0, 0) and leaves at (width, 0). The box reaches `above` and `below` that
 // line. `path` is the part of the visit that it shows.
@@ -64,7 +64,7 @@ fn of_part(part: Part) -> Block {
   match part {
     :step(stop) => step_block(stop)
     :pause(stop) => break_block(stop)
-    :choice(options) => choice_block(options)
+    :choice(choice) => choice_block(choice)
   }
 }
 
@@ -129,10 +129,11 @@ fn break_block(stop: Stop) -> Block {
 
 // Each option is a lane. Roads fan out to the lanes from a sign, and back in to where the block
 // ends.
-fn choice_block(options: [List<Part>]) -> Block {
-  claim result.drawing.stops() == all_stops(options)
-  claim result.path == [:choice(options)]
+fn choice_block(choice: Choice) -> Block {
+  claim result.drawing.stops() == all_stops(choice.options)
+  claim result.path == [:choice(choice)]
 
+  options = choice.options
   var option_blocks = List<List<Block>>()
   for index, option in options {
     invariant option_blocks.size == index
@@ -200,7 +201,7 @@ fn choice_block(options: [List<Part>]) -> Block {
     above,
     below: height - above,
     drawing,
-    path: proof_only([:choice(options)]),
+    path: proof_only([:choice(choice)]),
   }
 }
 

@@ -1,6 +1,6 @@
 // The terms for claims that a finger can follow a drawing through a path. None of this is built.
 import ./drawing { CardKind, Drawing, Heading, Road, Sign, Spot, sign_radius, spot }
-import ./visit { Part, Stop }
+import ./visit { Choice, Part, Stop }
 
 // A road, known by its two ends. An onward one keeps heading left, or keeps heading right.
 pub spec data Link { from: Spot, kind: LinkKind, to: Spot }
@@ -67,7 +67,9 @@ pub spec fn passes(drawing: Drawing, from: Spot, part: Part, to: Spot) -> Bool {
     :step(stop) => has_card(drawing, from, :step, stop, to)
     :pause(stop) => has_loop(drawing, from, stop, to)
 
-    :choice(options) => every option in options { has_lane(drawing, from, option, to) }
+    :choice(Choice { options, .. }) => every option in options {
+      has_lane(drawing, from, option, to)
+    }
   }
 }
 
@@ -198,7 +200,7 @@ proof fn part_carries_over(
     }
   }
 
-  if part is :choice(options) {
+  if part is :choice(Choice { options, .. }) {
     prove every option in options {
       every from: Spot, to: Spot {
         if leads(piece, from, option, to) {

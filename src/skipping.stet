@@ -1,19 +1,25 @@
 // Takes what a child skips out of a path, and joins up what's left.
 import system
 import ./needs
-import ./visit { Part, Stop, all_stops, list_stops, stops_in }
+import ./visit { Choice, Part, Stop, all_stops, list_stops, stops_in }
 
 // `path` is all that the rest of the program gets, so it can't draw what was left out.
 // `skipped` includes `untried`, the stand-ins whose place was filled before their turn came.
 pub data Plan { path: List<Part>, skipped: Set<Text>, untried: Set<Text> }
 
-pub type Refusal = unknown_skip(Text) | no_steps
+// An essential step or choice that has nothing left.
+pub data Loss { line_number: Int, kind: LossKind }
+pub type LossKind = step | choice
+
+pub type Refusal = unknown_skip(Text) | lost_essential(Loss) | no_steps
 
 pub Refusal is Shown {
   fn text(self) -> LogLine {
     system.unquoted_line(match self {
       :unknown_skip(name) =>
         "can't skip \"{name}\", since nothing in the visit has that name or picture"
+      :lost_essential(Loss { line_number, kind }) =>
+        "line {line_number}: nothing is left of this essential {kind.name}"
       :no_steps => "there are no steps to show"
     })
   }
@@ -86,6 +92,10 @@ pub fn plan(path: [Part], skips: [Text]) -> Plan {
     nothing_struck_out(path, skipped)
   }
 
+  if find_loss(path, find_filled(stops, skipped)) is some(loss) {
+    fail Refusal.lost_essential(loss)
+  }
+
   kept = without(path, skipped)
   if not has_step(kept) { fail Refusal.no_steps }
   Plan { path: kept, skipped, untried }
@@ -129,16 +139,56 @@ fn find_ruled_out(stops: [Stop], skips: [Text]) -> Set<Text> {
 // A place is filled by the first of its step and stand-ins that isn't ruled out. Returns the
 // stand-ins that come after that one.
 fn find_untried(stops: [Stop], ruled_out: Set<Text>) -> Set<Text> {
-  var untried = Set<Text>(), is_filled = false
+  var untried = Set<Text>(), is_taken = false
   for stop in stops {
-    if stop.replaces is not none and is_filled {
+    if stop.replaces is not none and is_taken {
       untried.add(stop.name)
     } else {
-      is_filled = not ruled_out.has(stop.name)
+      is_taken = not ruled_out.has(stop.name)
     }
   }
 
   untried
+}
+
+fn find_filled(stops: [Stop], skipped: Set<Text>) -> Set<Text> {
+  var filled = Set<Text>()
+  for stop in stops {
+    if not skipped.has(stop.name) { filled.add(stop.place()) }
+  }
+
+  filled
+}
+
+// Returns the first essential step or choice that has none of its places filled.
+fn find_loss(path: [Part], filled: Set<Text>) -> Loss? {
+  for part in path {
+    match part {
+      :step(Stop { line_number, is_essential, .. }) => {
+        if is_essential and not is_filled(part, filled) { return Loss { line_number, kind: :step } }
+      }
+      :pause(_) => {}
+      :choice(Choice { line_number, is_essential, options }) => {
+        if is_essential and not is_filled(part, filled) {
+          return Loss { line_number, kind: :choice }
+        }
+
+        for option in options {
+          if find_loss(option, filled) is some(loss) { return loss }
+        }
+      }
+    }
+  }
+
+  none
+}
+
+fn is_filled(part: Part, filled: Set<Text>) -> Bool {
+  match part {
+    :step(stop) => filled.has(stop.place())
+    :pause(_) => false
+    :choice(choice) => choice.options.any(option => option.any(inner => is_filled(inner, filled)))
+  }
 }
 
 fn without(path: [Part], skipped: Set<Text>) -> List<Part> {
@@ -158,7 +208,7 @@ fn without(path: [Part], skipped: Set<Text>) -> List<Part> {
 
     more: List<Part> = match part {
       :step(stop) | :pause(stop) => if skipped.has(stop.name) { [] } else { [part] }
-      :choice(options) => choice_without(options, skipped)
+      :choice(choice) => choice_without(choice, skipped)
     }
 
     proof pruned_joins(kept, path[..at], more, [part], skipped)
@@ -170,15 +220,16 @@ fn without(path: [Part], skipped: Set<Text>) -> List<Part> {
 
 // An option with no step left is dropped, along with its breaks. If that leaves just one option,
 // there's nothing to choose, so it becomes part of the path.
-fn choice_without(options: [List<Part>], skipped: Set<Text>) -> List<Part> {
-  claim steps_in(result) == all_steps(options).filter(step => not skipped.has(step.name))
+fn choice_without(choice: Choice, skipped: Set<Text>) -> List<Part> {
+  claim steps_in(result) == all_steps(choice.options).filter(step => not skipped.has(step.name))
   claim every stop in stops_in(result) {
-    all_stops(options).has(stop) and not skipped.has(stop.name)
+    all_stops(choice.options).has(stop) and not skipped.has(stop.name)
   }
 
-  claim lines_in(result) == choice_lines_left(options, skipped)
+  claim lines_in(result) == choice_lines_left(choice.options, skipped)
   claim has_real_choices(result)
 
+  Choice { line_number, is_essential, options } = choice
   var left = List<List<Part>>()
   for at, option in options {
     invariant left.size == options[..at].count(done => has_step_left(done, skipped))
@@ -197,7 +248,7 @@ fn choice_without(options: [List<Part>], skipped: Set<Text>) -> List<Part> {
   match left {
     [] => []
     [only] => only
-    else => [:choice(left)]
+    else => [:choice(Choice { line_number, is_essential, options: left })]
   }
 }
 
@@ -249,7 +300,7 @@ spec fn steps_of(part: Part) -> List<Stop> {
   match part {
     :step(stop) => [stop]
     :pause(_) => []
-    :choice(options) => all_steps(options)
+    :choice(Choice { options, .. }) => all_steps(options)
   }
 }
 
@@ -259,7 +310,7 @@ spec fn has_step_left(path: [Part], skipped: Set<Text>) -> Bool {
 
 spec fn has_real_choices(path: [Part]) -> Bool {
   every part in path {
-    if part is :choice(options) {
+    if part is :choice(Choice { options, .. }) {
       options.size >= 2
         and every option in options { not steps_in(option).is_empty() and has_real_choices(option) }
     }
@@ -275,7 +326,7 @@ spec fn lines_of(part: Part) -> List<Line> {
   match part {
     :step(stop) => [:step(stop)]
     :pause(stop) => [:pause(stop)]
-    :choice(options) => [Line.choice] + option_lines(options) + [Line.end]
+    :choice(Choice { options, .. }) => [Line.choice] + option_lines(options) + [Line.end]
   }
 }
 
@@ -291,7 +342,7 @@ spec fn lines_left_in(path: [Part], skipped: Set<Text>) -> List<Line> {
 spec fn lines_left_of(part: Part, skipped: Set<Text>) -> List<Line> {
   match part {
     :step(stop) | :pause(stop) => if skipped.has(stop.name) { [] } else { lines_of(part) }
-    :choice(options) => choice_lines_left(options, skipped)
+    :choice(Choice { options, .. }) => choice_lines_left(options, skipped)
   }
 }
 
@@ -329,7 +380,7 @@ proof fn nothing_struck_out(path: [Part], skipped: Set<Text>) {
   claim lines_left_in(path, skipped) == lines_in(path)
 
   prove every part in path { lines_left_of(part, skipped) == lines_of(part) } by {
-    if part is :choice(options) {
+    if part is :choice(Choice { options, .. }) {
       prove every option in options { lines_left_in(option, skipped) == lines_in(option) } by {
         nothing_struck_out(option, skipped)
       }

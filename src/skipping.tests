@@ -23,7 +23,7 @@ fn outline(path: [Part]) -> Text {
     .map(part => match part {
       :step(stop) => stop.name
       :pause(stop) => "*{stop.name}"
-      :choice(options) => "({options.map(option => outline(option)).join(" | ")})"
+      :choice(Choice { options, .. }) => "({options.map(option => outline(option)).join(" | ")})"
     })
     .join(" ")
 }
@@ -138,4 +138,50 @@ test "staff are told of each stand-in that was tried, and of no other" {
     "Left out brush, which needs dryer.",
     "Left out comb, which is skipped.",
   ]
+}
+
+fn expect_lost(text: Str, skips: [Text], line_number: Int, kind: LossKind) {
+  _ = skip(text, skips) catch Refusal(refusal) {
+    expect refusal == :lost_essential(Loss { line_number, kind })
+    return
+  }
+
+  expect false
+}
+
+test "an essential step needs itself or a stand-in to be drawn" {
+  text = "step chair: .\nstep dryer, needs chair, essential: .\ninstead towel: .\nstep home: ."
+  expect skip(text, ["towel"]) == "chair dryer home"
+  expect skip(text, ["chair"]) == "towel home"
+  expect_lost(text, [each("chair", "dryer"), "towel"], 2, :step)
+}
+
+const nested = """
+  choice essential
+    Choice Essential
+      step scissors: .
+      break toy: .
+    or
+      step clippers: .
+      instead comb: .
+    end
+  or
+    step brush, essential: .
+  or
+    step gel: .
+  end
+  """
+
+test "an essential choice needs a step or a stand-in, and a break won't do" {
+  expect skip(nested, ["scissors", "clippers"]) == "(comb | brush | gel)"
+  expect_lost(nested, ["scissors", "clippers", "comb"], 2, :choice)
+}
+
+test "an essential step can't go with its option" { expect_lost(nested, ["brush"], 10, :step) }
+
+test "an unknown skip is reported first, then the first lost essential, then an empty visit" {
+  all: List<Text> = ["scissors", "clippers", "comb", "brush", "gel"]
+  expect skip(nested, all + ["wsh"]) fails Refusal.unknown_skip("wsh")
+  expect_lost(nested, all[..4], 2, :choice)
+  expect_lost(nested, all, 1, :choice)
 }

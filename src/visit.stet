@@ -12,6 +12,7 @@ pub data Stop {
   words: Text,
   needs: List<Text>,  // These are the names of the steps that it depends on.
   replaces: Text? = none,
+  is_essential: Bool = false,
 }
 
 // A step and its stand-ins share one place on the path, which goes by the step's name.
@@ -19,7 +20,9 @@ pub fn Stop.place(self) -> Text { @replaces else @name }
 
 // A pause is what staff call a break. A choice has a path for each of its options, and whatever
 // follows it follows them all, so there's no way to write one that doesn't rejoin.
-pub type Part = step(Stop) | pause(Stop) | choice(List<List<Part>>)
+pub type Part = step(Stop) | pause(Stop) | choice(Choice)
+
+pub data Choice { line_number: Int, is_essential: Bool = false, options: List<List<Part>> }
 
 pub data Visit { title: Text, path: List<Part>, skips: List<Text> }
 
@@ -28,7 +31,7 @@ pub fn list_stops(path: [Part]) -> List<Stop> {
 
   path.flat_map(part => match part {
     :step(stop) | :pause(stop) => [stop]
-    :choice(options) => options.flat_map(option => list_stops(option))
+    :choice(Choice { options, .. }) => options.flat_map(option => list_stops(option))
   })
 }
 
@@ -42,7 +45,7 @@ pub spec fn all_stops(options: [List<Part>]) -> List<Stop> {
 pub spec fn stops_of(part: Part) -> List<Stop> {
   match part {
     :step(stop) | :pause(stop) => [stop]
-    :choice(options) => all_stops(options)
+    :choice(Choice { options, .. }) => all_stops(options)
   }
 }
 
@@ -58,6 +61,7 @@ pub type Problem =
   | unknown_step(Text)
   | stray_stand_in
   | needs_stand_in
+  | misplaced_essential
   | outside_choice(Text)
   | unended_choice
   | single_option
@@ -70,18 +74,19 @@ pub Mistake is Shown {
   fn text(self) -> LogLine {
     message = match @problem {
       :unknown_keyword(word) => "a line begins with title, step, instead, break, choice, or, end or skip, and not \"{word}\""
+      :unexpected_words("choice") => "\"choice\" goes on a line by itself, or before \"essential\""
       :unexpected_words(keyword) => "\"{keyword}\" goes on a line by itself"
       :missing_words => "some words are missing, as in \"step cape: I put on the cape\""
       :second_title => "the visit already has a title"
       :bad_name(name) => "a name is one word of letters, digits, - and _, and not \"{name}\""
       :repeated_name(name) => "the name \"{name}\" is already taken"
-      :bad_detail(detail) =>
-        "expected one \"picture NAME\" or \"needs NAME...\" after the comma, and not \"{detail}\""
+      :bad_detail(detail) => "expected one \"picture NAME\", \"needs NAME...\" or \"essential\" after the comma, and not \"{detail}\""
       :unknown_picture(name) => "no picture is called \"{name}\", so pick one with \", picture NAME\" (the pictures command shows them all)"
       :unknown_step(name) => "this needs \"{name}\", but no step has that name"
       :stray_stand_in => "\"instead\" goes straight after a step, or after another \"instead\""
       :needs_stand_in =>
         "a stand-in, or a step that has one, can't need a stand-in, even through other steps"
+      :misplaced_essential => "a step or a choice can be essential, but not a break or a stand-in"
       :outside_choice(keyword) => "\"{keyword}\" isn't inside a choice"
       :unended_choice => "this choice has no \"end\""
       :single_option => "this choice needs a second option, after an \"or\""
@@ -125,7 +130,7 @@ fn is_line_break(c: Char) -> Bool {
 pub fn name_key(name: Str) -> Text { unicode.name_key(name) }
 
 // A choice whose "end" hasn't been read. `before` is the path that leads up to it.
-type OpenChoice { line_number: Int, before: List<Part>, options: List<List<Part>> = [] }
+type OpenChoice { before: List<Part>, choice: Choice }
 
 // A step may need a later one, so these are only looked up at the end of the file.
 type Need { line_number: Int, name: Text }
@@ -152,6 +157,7 @@ fn Reader.read_line(edit self, line_number: Int, line: Str) {
   rest = words[1..].join(" ")
   step_above = @step_above.take()
   match keyword {
+    "choice" if name_key(rest) == "essential" => @begin_choice(line_number, is_essential: true)
     "choice" | "or" | "end" if not rest.is_empty() => fail Problem.unexpected_words(keyword)
     "title" | "skip" | "step" | "instead" | "break" if rest.is_empty() => fail Problem.missing_words
     "title" if @title is not none => fail Problem.second_title
@@ -162,9 +168,10 @@ fn Reader.read_line(edit self, line_number: Int, line: Str) {
     "instead" => @read_step(line_number, rest, replaces: step_above)
     "break" => {
       stop = @read_stop(line_number, rest, usual_picture: :pause)
+      if stop.is_essential { fail Problem.misplaced_essential }
       @path.push(:pause(stop))
     }
-    "choice" => @begin_choice(line_number)
+    "choice" => @begin_choice(line_number, is_essential: false)
     "or" => @end_option(keyword)
     "end" => @end_choice()
     else => fail Problem.unknown_keyword(first)
@@ -173,6 +180,7 @@ fn Reader.read_line(edit self, line_number: Int, line: Str) {
 
 fn Reader.read_step(edit self, line_number: Int, text: Str, replaces: Text?) {
   stop = Stop { ..@read_stop(line_number, text, usual_picture: none), replaces }
+  if stop.is_essential and replaces is not none { fail Problem.misplaced_essential }
   @step_names.add(stop.name)
   @step_above = stop.place()
   @path.push(:step(stop))
@@ -189,7 +197,7 @@ fn Reader.read_stop(edit self, line_number: Int, text: Str, usual_picture: Pictu
   if not is_name(name) { fail Problem.bad_name(name) }
   if not @names.add(name) { fail Problem.repeated_name(name) }
 
-  var chosen: Picture? = none, needs = List<Text>()
+  var chosen: Picture? = none, needs = List<Text>(), is_essential = false
   for detail in fields[1..] {
     detail_words = unicode.words(detail)
     match detail_words {
@@ -200,13 +208,14 @@ fn Reader.read_stop(edit self, line_number: Int, text: Str, usual_picture: Pictu
         needs.push(needed)
         @needs.push(Need { line_number, name: needed })
       }
+      ["essential"] => is_essential = true
       else => fail Problem.bad_detail(detail)
     }
   }
 
   picture =
     chosen else Picture.from_name(name) else usual_picture else fail Problem.unknown_picture(name)
-  Stop { line_number, name, picture, words: words.trim(), needs }
+  Stop { line_number, name, picture, words: words.trim(), needs, is_essential }
 }
 
 fn is_name(text: Str) -> Bool {
@@ -221,27 +230,28 @@ fn is_visible_mark(c: Char) -> Bool {
   unicode.category(c) is :nonspacing_mark | :spacing_mark and not unicode.is_default_ignorable(c)
 }
 
-fn Reader.begin_choice(edit self, line_number: Int) {
+fn Reader.begin_choice(edit self, line_number: Int, is_essential: Bool) {
   if @open.size == max_nesting { fail Problem.too_deep }
-  @open.push(OpenChoice { line_number, before: replace(edit @path, []) })
+  choice = Choice { line_number, is_essential, options: [] }
+  @open.push(OpenChoice { before: replace(edit @path, []), choice })
 }
 
 fn Reader.end_option(edit self, keyword: Str) {
   if @open.is_empty() { fail Problem.outside_choice(keyword) }
   if @path.all(part => part is :pause(_)) { fail Problem.option_without_step }
-  @open[@open.size - 1].options.push(replace(edit @path, []))
+  @open[@open.size - 1].choice.options.push(replace(edit @path, []))
 }
 
 fn Reader.end_choice(edit self) {
   @end_option("end")
-  OpenChoice { before, options, .. } = @open.pop() else panic("an option has just ended")
-  if options.size < 2 { fail Problem.single_option }
+  OpenChoice { before, choice } = @open.pop() else panic("an option has just ended")
+  if choice.options.size < 2 { fail Problem.single_option }
   @path = before
-  @path.push(:choice(options))
+  @path.push(:choice(choice))
 }
 
 fn Reader.finish(take self) -> Visit {
-  if @open.last() is some(choice) {
+  if @open.last() is some(OpenChoice { choice, .. }) {
     fail Mistake { line_number: choice.line_number, problem: :unended_choice }
   }
 

@@ -27,14 +27,17 @@ test "a file is read into a path" {
     title: "Sam's haircut",
     path: [
       :step(stop(4, "cape", :cape, "I put on the cape")),
-      :choice([
-        [:step(stop(6, "scissors", :scissors, "Snip: snip"))],
-        [
-          :step(stop(8, "ears", :headphones, "I wear ear defenders", ["clippers"])),
-          :step(stop(9, "clippers", :clippers, "Buzz", ["cape", "ears"])),
-          :pause(stop(10, "wiggle", :pause, "I can wiggle")),
+      :choice(Choice {
+        line_number: 5,
+        options: [
+          [:step(stop(6, "scissors", :scissors, "Snip: snip"))],
+          [
+            :step(stop(8, "ears", :headphones, "I wear ear defenders", ["clippers"])),
+            :step(stop(9, "clippers", :clippers, "Buzz", ["cape", "ears"])),
+            :pause(stop(10, "wiggle", :pause, "I can wiggle")),
+          ],
         ],
-      ]),
+      }),
       :pause(stop(12, "drink", :drink, "I can have a drink", ["cape"])),
     ],
     skips: ["dryer", "gel", "wash"],
@@ -69,8 +72,13 @@ test "a file reads the same however its lines end, and a mistake keeps its line"
 
 test "a choice may hold another" {
   text = "choice\nchoice\nstep toy: a\nor\nstep book: b\nend\nor\nstep no: c\nend"
-  inner = Part.choice([[:step(stop(3, "toy", :toy, "a"))], [:step(stop(5, "book", :book, "b"))]])
-  expect parse(text).path == [:choice([[inner], [:step(stop(8, "no", :no, "c"))]])]
+  inner = Choice {
+    line_number: 2,
+    options: [[:step(stop(3, "toy", :toy, "a"))], [:step(stop(5, "book", :book, "b"))]],
+  }
+
+  outer = Choice { line_number: 1, options: [[:choice(inner)], [:step(stop(8, "no", :no, "c"))]] }
+  expect parse(text).path == [:choice(outer)]
 }
 
 test "a stand-in replaces the step above it, past blank lines, comments and other stand-ins" {
@@ -78,6 +86,22 @@ test "a stand-in replaces the step above it, past blank lines, comments and othe
   [:step(dryer), :step(towel), :step(wait), :step(home)] = path else panic("four steps")
   expect dryer.replaces is none and home.replaces is none
   expect towel.replaces == "dryer" and wait.replaces == "dryer"
+}
+
+test "essential goes anywhere among a step's details" {
+  details = each(
+    "Essential, picture towel, needs dry",
+    "picture towel, essential, needs dry",
+    "needs dry, picture towel,essential ",
+  )
+  expect parse("step dry, {details}: a").path
+    == [:step(Stop { ..stop(1, "dry", :towel, "a", ["dry"]), is_essential: true })]
+}
+
+test "essential and instead can still be names" {
+  name = each("essential", "instead")
+  expect parse("step {name}, picture toy, needs {name}: a").path
+    == [:step(stop(1, name, :toy, "a", [name]))]
 }
 
 test "a name may be a word of Hindi, Thai or Turkish" {
@@ -168,6 +192,14 @@ test "the first stand-in, or step with one, that depends on a stand-in is a mist
 test "needing a step that has a stand-in isn't needing the stand-in" {
   text = "step wash: a\ninstead spray: b\nstep dryer, needs wash: c\ninstead towel, needs wash: d"
   expect parse(text).path.size == 4
+}
+
+test "only a step or a choice can be essential" {
+  keyword = each("break", "instead")
+  expect_mistake("step cape: a\n{keyword} toy, essential: b", 2, :misplaced_essential)
+  expect_mistake("step cape, essential cape: a", 1, :bad_detail("essential cape"))
+  expect_mistake("choice essential cut", 1, :unexpected_words("choice"))
+  expect_mistake("choice\nstep toy: a\nor essential", 3, :unexpected_words("or"))
 }
 
 test "a damaged file is read or refused, and never crashes" (at: u16, length: u8, put: Text) {
