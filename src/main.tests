@@ -109,6 +109,141 @@ test "a refusal leaves an earlier run's pages as they were" with scenarios {
   })
 }
 
+const gentle_salon = """
+  step cape: I wear a cape
+  instead shirt, picture smile: I wear my old shirt
+  choice essential
+    step scissors: Scissors go snip
+  or
+    step clippers: Clippers buzz
+  end
+  step dryer, essential: The dryer blows warm air
+  # Gentler ways, best first.
+  instead towel: A towel pats it dry
+  instead air, picture wait: My hair dries by itself
+  step uncape, picture brush, needs cape: The cape comes off
+  step change, picture smile, needs shirt: I put on a clean shirt
+  step home: We go home
+  """
+
+fn pictures_saved() -> Text {
+  seen.cards([Seen(page(1))]).map(card => card.symbols[0].name).join(" ")
+}
+
+test "draw saves stand-ins, and says which it tried" with scenarios {
+  scenarios.run(main, autostart: false, files: [("in", gentle_salon)], () => {
+    expect run_command("draw in -o out --skip towel") == CommandResult {
+      stdout: """
+        Left out change, which needs shirt.
+        Saved 1 page.
+
+        """,
+    }
+
+    expect pictures_saved() == "cape scissors clippers dryer brush home"
+
+    expect run_command("draw in -o out --skip cape --skip dryer") == CommandResult {
+      stdout: """
+        Left out cape, which is skipped.
+        Drew shirt in place of cape.
+        Left out dryer, which is skipped.
+        Drew towel in place of dryer.
+        Left out uncape, which needs cape.
+        Saved 1 page.
+
+        """,
+    }
+
+    expect pictures_saved() == "smile scissors clippers towel smile home"
+
+    expect run_command("draw in -o out --skip dryer --skip towel --skip clippers")
+      == CommandResult {
+        stdout: """
+          Left out clippers, which is skipped.
+          Left out dryer, which is skipped.
+          Left out towel, which is skipped.
+          Drew air in place of dryer.
+          Left out change, which needs shirt.
+          Saved 1 page.
+
+          """,
+      }
+
+    expect pictures_saved() == "cape scissors wait brush home"
+  })
+}
+
+test "a stand-in in an option is passed over if it needs a later step that's skipped"
+    with scenarios {
+  file = """
+    step chair: I sit in the big chair
+    choice
+      step wash, needs chair: Warm water on my hair
+      instead shampoo, needs comb: Dry shampoo is combed in
+      instead wipe, picture towel: A damp cloth on my hair
+      break toy: I can cuddle my toy
+    or
+      step spray: A little spray of water
+    end
+    step comb: My hair is combed
+    skip chair comb
+    """
+  scenarios.run(main, autostart: false, files: [("in", file)], () => {
+    expect run_command("draw in -o out") == CommandResult {
+      stdout: """
+        Left out chair, which is skipped.
+        Left out wash, which needs chair.
+        Left out shampoo, which needs comb.
+        Drew wipe in place of wash.
+        Left out comb, which is skipped.
+        Saved 1 page.
+
+        """,
+    }
+
+    expect pictures_saved() == "towel toy spray"
+  })
+}
+
+fn refused(message: Str) -> CommandResult {
+  CommandResult { exit_code: 1, stderr: "haircut-path: {message}\n" }
+}
+
+test "if an essential is lost, there's no report and the folder is as it was" with scenarios {
+  scenarios.run(main, autostart: false, files: [("in", gentle_salon)], () => {
+    expect run_command("draw in -o out").exit_code == 0
+    earlier = page(1)
+    expect run_command("draw in -o out --skip dryer --skip towel --skip wait")
+      == refused("line 8: nothing is left of this essential step")
+    expect run_command("draw in -o out --skip scissors --skip clippers")
+      == refused("line 3: nothing is left of this essential choice")
+    expect page(1) == earlier
+  })
+}
+
+test "a mistake in a stand-in is reported with its line, whatever is skipped" with scenarios {
+  stray = """
+    step dryer: The dryer blows
+    break toy: I can cuddle my toy
+    instead towel: A towel pats it dry
+    """
+  circular = """
+    step hello: I say hello
+    step cape, needs change: I wear a cape
+    instead shirt, picture smile: I wear my old shirt
+    step change, picture smile, needs shirt: I put on a clean shirt
+    """
+  scenarios.run(main, autostart: false, files: [("stray", stray), ("circular", circular)], () => {
+    skip = each("", " --skip cape", " --skip towel")
+    expect run_command("draw stray -o out{skip}")
+      == refused(`line 3: "instead" goes straight after a step, or after another "instead"`)
+    expect run_command("draw circular -o out{skip}") == refused(
+      "line 2: a stand-in, or a step that has one, can't need a stand-in, even through other steps"
+    )
+    expect read_file("out/page-1.svg") is none
+  })
+}
+
 test "staff are told when the pages can't be saved" with scenarios {
   scenarios.run(main, autostart: false, files: [("in", salon), ("out/page-1.svg", "mine")], () => {
     expect run_command("draw in -o out") == CommandResult {
