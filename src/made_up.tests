@@ -1,16 +1,32 @@
-// Makes up visits, and works out from SPEC.md's words what a child should find on the pages. It
-// calls none of the program's code.
+// Makes up visits, and works out from the words of the spec and its tickets what a child should
+// find on the pages, and what staff should be told. It calls none of the program's code.
 import random
 
 // A stop's name is also the first of its words, so it can be found on a page.
-pub data Stop { name: Text, picture: Text, words: Text, is_break: Bool, needs: List<Text> = [] }
-type Item = stop(Int) | choice(List<List<Item>>)
+pub data Stop {
+  line_number: Int,
+  name: Text,
+  picture: Text,
+  words: Text,
+  kind: Kind,
+  is_essential: Bool,
+  needs: List<Text> = [],
+}
+
+pub table Kind | keyword: Str {
+  step         | "step"
+  stand_in     | "instead"
+  pause        | "break"
+}
+
+type Item = stop(Int) | choice(line_number: Int, is_essential: Bool, options: List<List<Item>>)
 
 pub type MadeUp {
   pub title: Text,
   stops: List<Stop> = [],
   items: List<Item> = [],
   skips: List<Text> = [],
+  line_count: Int = 1,
 }
 
 const pictures: List<Text> = ["comb", "wash", "cape", "toy", "gel", "book", "ball", "dryer", "pay"]
@@ -27,23 +43,44 @@ fn make_words(edit rng: random.Rng, count: Int) -> Text {
   words
 }
 
+// The visit has no mistakes, though its skips may leave too little of it.
 pub fn MadeUp.new(edit rng: random.Rng) -> MadeUp {
   title_size = rng.below(2) * rng.below(20)
   var made = MadeUp { title: "My{make_words(edit rng, title_size)}" }
   items = made.make_items(edit rng, count: 1 + rng.below(14), depth: 0)
   made.items = items
 
-  steps = made.stops.filter(stop => not stop.is_break)
-  for edit stop in made.stops {
-    while rng.below(4) == 0 { stop.needs.push(steps[rng.below(steps.size)].name) }
+  for index in 0..made.stops.size {
+    while rng.below(4) == 0 {
+      made.add_need(edit rng, index)
+      if made.mistaken_line() is not none { _ = made.stops[index].needs.pop() }
+    }
   }
 
-  for _ in 0..rng.below(4) {
-    stop = made.stops[rng.below(made.stops.size)]
-    made.skips.push(if rng.below(4) == 0 { stop.picture } else { stop.name })
+  for _ in 0..rng.below(4) { made.add_skip(edit rng) }
+
+  // Without these, few stand-ins would get a turn.
+  for index, stop in made.stops {
+    if stop.kind is :stand_in and rng.below(2) == 0 { made.skips.push(made.stops[index - 1].name) }
   }
 
   made
+}
+
+// Adds more skips, and needs that may be mistakes.
+pub fn MadeUp.tangle(edit self, edit rng: random.Rng) {
+  for _ in 0..rng.below(5) { @add_need(edit rng, rng.below(@stops.size)) }
+  for _ in 0..rng.below(@stops.size) { @add_skip(edit rng) }
+}
+
+fn MadeUp.add_need(edit self, edit rng: random.Rng, index: Int) {
+  steps = @stops.filter(stop => stop.kind is not :pause)
+  @stops[index].needs.push(steps[rng.below(steps.size)].name)
+}
+
+fn MadeUp.add_skip(edit self, edit rng: random.Rng) {
+  stop = @stops[rng.below(@stops.size)]
+  @skips.push(if rng.below(4) == 0 { stop.picture } else { stop.name })
 }
 
 // At least one of the items isn't a break.
@@ -52,23 +89,36 @@ fn MadeUp.make_items(edit self, edit rng: random.Rng, count: Int, depth: Int) ->
   not_a_break = rng.below(count)
   for index in 0..count {
     if depth < 3 and rng.below(4 + 3 * depth) == 0 {
+      @line_count += 1
+      line_number = @line_count
       var options = List<List<Item>>()
       for _ in 0..2 + rng.below(2) * rng.below(4) {
         options.push(@make_items(edit rng, 1 + rng.below(3), depth + 1))
+        @line_count += 1
       }
 
-      items.push(:choice(options))
+      items.push(:choice(line_number, is_essential: rng.below(3) == 0, options))
+    } else if index != not_a_break and rng.below(3) == 0 {
+      items.push(@make_stop(edit rng, :pause))
     } else {
-      is_break = index != not_a_break and rng.below(3) == 0
-      picture = pictures[rng.below(pictures.size)]
-      items.push(:stop(@stops.size))
-      name = "n{@stops.size}"
-      size = if rng.below(6) == 0 { rng.below(32) } else { 2 }
-      @stops.push(Stop { name, picture, words: name + make_words(edit rng, size), is_break })
+      items.push(@make_stop(edit rng, :step))
+      stand_in_count = if rng.below(5) == 0 { 1 + rng.below(3) } else { 0 }
+      for _ in 0..stand_in_count { items.push(@make_stop(edit rng, :stand_in)) }
     }
   }
 
   items
+}
+
+fn MadeUp.make_stop(edit self, edit rng: random.Rng, kind: Kind) -> Item {
+  picture = pictures[rng.below(pictures.size)]
+  name = "n{@stops.size}"
+  size = if rng.below(6) == 0 { rng.below(32) } else { 2 }
+  words = name + make_words(edit rng, size)
+  is_essential = kind is :step and rng.below(20) == 0
+  @line_count += 1
+  @stops.push(Stop { line_number: @line_count, name, picture, words, kind, is_essential })
+  :stop(@stops.size - 1)
 }
 
 pub fn MadeUp.file(self) -> Text {
@@ -80,13 +130,15 @@ fn MadeUp.lines(self, items: [Item]) -> Text {
   for item in items {
     match item {
       :stop(index) => {
-        Stop { name, picture, words, is_break, needs } = @stops[index]
+        Stop { name, picture, words, kind, is_essential, needs, .. } = @stops[index]
         details = ", picture {picture}" + needs.map(need => ", needs {need}").join("")
-        text.add("{if is_break { "break" } else { "step" }} {name}{details}: {words}\n")
+        mark = if is_essential { ", essential" } else { "" }
+        text.add("{kind.keyword} {name}{details}{mark}: {words}\n")
       }
-      :choice(options) => {
+      :choice(_, is_essential, options) => {
+        opening = if is_essential { "choice essential\n" } else { "choice\n" }
         for index, option in options {
-          text.add(if index == 0 { "choice\n" } else { "or\n" })
+          text.add(if index == 0 { opening } else { "or\n" })
           text.add(@lines(option))
         }
 
@@ -104,14 +156,47 @@ pub fn MadeUp.stop_named(self, name: Str) -> Stop {
 
 pub fn MadeUp.is_skipped(self, name: Str) -> Bool { @skips.has(name) }
 
+// Returns the positions of all that a stop needs, directly or through other steps.
+fn MadeUp.all_needs(self, index: Int) -> List<Int> {
+  var found = List<Int>(), pending = copy @stops[index].needs
+  while pending.pop() is some(name) {
+    at = @stops.find_where(stop => stop.name == name) else panic("nothing is called {name}")
+    if found.has(at) { continue }
+    found.push(at)
+    pending.extend(@stops[at].needs)
+  }
+
+  found
+}
+
+// "A stand-in, or a step that has one, that needs any stand-in, directly or through other steps."
+pub fn MadeUp.mistaken_line(self) -> Int? {
+  for index, stop in @stops {
+    if @stops[index..].first_items(2).any(near => near.kind is :stand_in)
+        and @all_needs(index).any(at => @stops[at].kind is :stand_in) {
+      return stop.line_number
+    }
+  }
+
+  none
+}
+
 // "A skipped step never appears, and neither does a step that depends on it."
+fn MadeUp.is_drawn(self, index: Int) -> Bool {
+  (@all_needs(index) + [index]).all(
+    at => @is_tried(at) and not @skips.has(@stops[at].name) and not @skips.has(@stops[at].picture)
+  )
+}
+
+// "When it's left out, for any reason, its stand-ins are tried in order."
+fn MadeUp.is_tried(self, index: Int) -> Bool {
+  @stops[index].kind is not :stand_in or (@is_tried(index - 1) and not @is_drawn(index - 1))
+}
+
 fn MadeUp.hidden(self) -> Set<Text> {
   var hidden = Set<Text>()
-  for _ in @stops {
-    for stop in @stops {
-      is_skipped = @skips.has(stop.name) or @skips.has(stop.picture)
-      if is_skipped or stop.needs.any(need => hidden.has(need)) { hidden.add(stop.name) }
-    }
+  for index, stop in @stops {
+    if not @is_drawn(index) { hidden.add(stop.name) }
   }
 
   hidden
@@ -119,17 +204,84 @@ fn MadeUp.hidden(self) -> Set<Text> {
 
 fn MadeUp.has_step(self, items: [Item], hidden: Set<Text>) -> Bool {
   items.any(item => match item {
-    :stop(index) => not @stops[index].is_break and not hidden.has(@stops[index].name)
-    :choice(options) => options.any(option => @has_step(option, hidden))
+    :stop(index) => @stops[index].kind is not :pause and not hidden.has(@stops[index].name)
+    :choice(_, _, options) => options.any(option => @has_step(option, hidden))
   })
 }
 
-// Returns each pair of things that may happen one straight after the other, such as "start n0" or
-// "n0 break:n1". Returns none if no step is left.
-pub fn MadeUp.moves(self) -> Set<Text>? {
+// Returns the error for a visit whose skips leave too little of it.
+pub fn MadeUp.refusal(self) -> Text? {
   hidden = @hidden()
-  if not @has_step(@items, hidden) { return none }
+  if @losses(@items, hidden).min() is some((line_number, kind)) {
+    return "line {line_number}: nothing is left of this essential {kind}"
+  }
 
+  if @has_step(@items, hidden) { none } else { "there are no steps to show" }
+}
+
+// "An essential step must be drawn, or else one of its stand-ins, and an essential choice must have
+// a step left."
+fn MadeUp.losses(self, items: [Item], hidden: Set<Text>) -> List<(Int, Text)> {
+  var losses = List<(Int, Text)>()
+  for item in items {
+    match item {
+      :stop(index) => {
+        var end = index + 1
+        while end < @stops.size and @stops[end].kind is :stand_in { end += 1 }
+        if @stops[index].is_essential and @stops[index..end].all(stop => hidden.has(stop.name)) {
+          losses.push((@stops[index].line_number, "step"))
+        }
+      }
+      :choice(line_number, is_essential, options) => {
+        if is_essential and not @has_step([item], hidden) { losses.push((line_number, "choice")) }
+        for option in options { losses.append(@losses(option, hidden)) }
+      }
+    }
+  }
+
+  losses
+}
+
+// Returns the report's lines about stops.
+pub fn MadeUp.report(self) -> List<Text> { @report_on(@items, @hidden()) }
+
+fn MadeUp.report_on(self, items: [Item], hidden: Set<Text>) -> List<Text> {
+  is_dropped = not @has_step(items, hidden)
+  items.flat_map(item => match item {
+    :stop(index) => if @report_line(index, hidden, is_dropped) is some(line) { [line] } else { [] }
+    :choice(_, _, options) => options.flat_map(option => @report_on(option, hidden))
+  })
+}
+
+fn MadeUp.report_line(self, index: Int, hidden: Set<Text>, is_dropped: Bool) -> Text? {
+  Stop { name, picture, kind, needs, .. } = @stops[index]
+  missing = needs.filter(need => hidden.has(need))
+  if not @is_tried(index) { return none }
+  if @skips.has(name) { return "Left out {name}, which is skipped." }
+  if @skips.has(picture) {
+    return "Left out {name}, which shows the skipped picture {picture}."
+  }
+
+  if not missing.is_empty() {
+    return "Left out {name}, which needs {missing.join(" and ")}."
+  }
+
+  if is_dropped {
+    return "Left out {name}, which is in an option that has no step left."
+  }
+
+  if kind is not :stand_in { return none }
+
+  step = @stops[..index].last_where(stop => stop.kind is :step) else panic("it follows a step")
+  "Drew {name} in place of {step.name}."
+}
+
+// Returns each pair of things that may happen one straight after the other, such as "start n0" or
+// "n0 break:n1". Returns none if the visit is refused.
+pub fn MadeUp.moves(self) -> Set<Text>? {
+  if @refusal() is not none { return none }
+
+  hidden = @hidden()
   var moves = Set<Text>()
   for last in @add_moves(@items, ["start"], hidden, edit moves) { moves.add("{last} finish") }
   moves
@@ -149,11 +301,11 @@ fn MadeUp.add_moves(
       :stop(index) => {
         stop = @stops[index]
         if hidden.has(stop.name) { continue }
-        label = if stop.is_break { "break:{stop.name}" } else { stop.name }
+        label = if stop.kind is :pause { "break:{stop.name}" } else { stop.name }
         for last in latest { moves.add("{last} {label}") }
         latest = [label]
       }
-      :choice(options) => {
+      :choice(_, _, options) => {
         var ends = List<Text>()
         for option in options {
           if @has_step(option, hidden) {

@@ -54,6 +54,24 @@ test "the saved files lead through a made-up visit, page after page" (seed: u32)
   })
 }
 
+test "a tangled visit gets the model's report, or its error" (seed: u32) with scenarios {
+  var rng = random.new(seed), made = MadeUp(edit rng)
+  made.tangle(edit rng)
+  scenarios.run(main, autostart: false, files: [("in", made.file())], () => {
+    ran = run_command("draw in -o out")
+    if made.mistaken_line() is some(line_number) {
+      expect ran == refused("line {line_number}: {needs_stand_in}")
+    } else if made.refusal() is some(message) {
+      expect ran == refused(message)
+    } else {
+      about_stops = ran.stdout.lines().filter(line => line.cut(' ').0 is not "Drawn" | "Saved")
+      expect ran.exit_code == 0 and about_stops.join("\n") == made.report().join("\n")
+    }
+
+    expect page(1).is_empty() == (ran.exit_code != 0)
+  })
+}
+
 test "a skip is obeyed if the line before it ends in a lone CR" with scenarios {
   file = "step comb: Comb\nstep clippers: Buzz\n# For Sam\rskip clippers\n"
   scenarios.run(main, autostart: false, files: [("in", file)], () => {
@@ -205,6 +223,9 @@ test "a stand-in in an option is passed over if it needs a later step that's ski
   })
 }
 
+const needs_stand_in =
+  "a stand-in, or a step that has one, can't need a stand-in, even through other steps"
+
 fn refused(message: Str) -> CommandResult {
   CommandResult { exit_code: 1, stderr: "haircut-path: {message}\n" }
 }
@@ -237,9 +258,7 @@ test "a mistake in a stand-in is reported with its line, whatever is skipped" wi
     skip = each("", " --skip cape", " --skip towel")
     expect run_command("draw stray -o out{skip}")
       == refused(`line 3: "instead" goes straight after a step, or after another "instead"`)
-    expect run_command("draw circular -o out{skip}") == refused(
-      "line 2: a stand-in, or a step that has one, can't need a stand-in, even through other steps"
-    )
+    expect run_command("draw circular -o out{skip}") == refused("line 2: {needs_stand_in}")
     expect read_file("out/page-1.svg") is none
   })
 }

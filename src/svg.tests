@@ -27,8 +27,10 @@ test "the drawn path has every way through the visit, and no other" (
   file = made.file()
   if made.moves() is some(moves) {
     expect seen.follow(draw(file, paper, across)) == moves
-  } else {
+  } else if made.refusal() == "there are no steps to show" {
     expect draw(file, paper, across) fails skipping.Refusal.no_steps
+  } else {
+    expect draw(file, paper, across) fails skipping.Refusal.lost_essential(_)
   }
 }
 
