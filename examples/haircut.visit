@@ -5,6 +5,7 @@ step door: I walk into the salon
 step hello: I say hello, or wave
 step chair: I sit in the big chair
 step cape: I wear a cape
+instead shirt, picture smile: I wear my old shirt
 
 choice
   step wash: Warm water on my hair
@@ -16,7 +17,7 @@ end
 break breathe: I can take a breath
 step comb: My hair is combed
 
-choice
+choice essential
   step scissors: Scissors go snip, snip
 or
   step ears, picture headphones, needs clippers: I put on ear defenders
@@ -26,6 +27,8 @@ end
 break toy: I can cuddle my toy
 step brush: A soft brush tidies my neck
 step dryer: The dryer blows warm air
+instead pat, picture towel: A soft towel dries my hair
+instead air, picture wait: My hair dries by itself
 
 choice
   step gel: Some gel in my hair

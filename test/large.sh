@@ -28,3 +28,21 @@ awk 'BEGIN {
 }' > deep
 "$PROGRAM" draw deep -o out > report
 test "$(grep -c '>choose<' out/page-1.svg)" = 100
+
+# Each stand-in but the last needs the step that's skipped.
+awk 'BEGIN {
+  print "step dryer, essential: Dryer"
+  for (i = 0; i < 100000; i++) print "instead s" i ", picture comb, needs dryer: Comb"
+  print "instead towel: Towel"
+}' > stand_ins
+test "$("$PROGRAM" draw stand_ins -o out)" = "Saved 1 page."
+"$PROGRAM" draw stand_ins -o out --skip dryer > report
+test "$(grep -c '^Left out' report)" = 100001
+grep -q '^Drew towel in place of dryer.$' report
+
+# The first step needs its own stand-in, through all the others.
+awk 'BEGIN {
+  print "step cape, needs s0: Cape\ninstead s100000, picture smile: Shirt"
+  for (i = 0; i < 100000; i++) print "step s" i ", picture comb, needs s" i + 1 ": Comb"
+}' > circle
+"$PROGRAM" draw circle -o out 2>&1 | grep -q "line 1: .* can't need a stand-in"

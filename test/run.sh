@@ -11,8 +11,19 @@ grep -q 'Clippers buzz' sam/page-1.svg
 
 # The second page of the longer visit has the dryer, so it mustn't be left behind.
 "$PROGRAM" draw "$example" -o sam --title "Sam's haircut" --skip clippers --skip dryer --skip wash \
-  --skip gel > report
+  --skip gel --skip pat --skip air > report
 grep -q '^Left out ears, which needs clippers.$' report
 test "$(ls sam)" = "page-1.svg"
 grep -q 'Scissors go' sam/page-1.svg
 test "$(grep -ciE 'clippers|defenders|dryer|towel|>[^<]*gel' sam/page-1.svg)" = 0
+
+"$PROGRAM" draw "$example" -o ola --skip cape --skip dryer > report
+grep -q '^Drew shirt in place of cape.$' report
+grep -q '^Drew pat in place of dryer.$' report
+test "$(cat ola/* | grep -ciE 'cape|dryer')" = 0
+
+status=0
+"$PROGRAM" draw "$example" -o uncut --skip scissors --skip clippers 2> error || status=$?
+test $status = 1
+grep -q 'nothing is left of this essential choice$' error
+test ! -e uncut
