@@ -4,7 +4,7 @@ import ./visit { Stop }
 // Returns `names`, and the name of each stop that needs one of them, directly or through others.
 pub fn with_dependents(names: Set<Text>, stops: [Stop]) -> Set<Text> {
   claim is_within(names, result) and has_dependents(result, stops)
-  claim is_reached(result, names, stops)
+  claim is_reached(result, names, stops) and has_reasons(result, names, stops)
 
   if names.is_empty() { return Set() }
 
@@ -13,6 +13,7 @@ pub fn with_dependents(names: Set<Text>, stops: [Stop]) -> Set<Text> {
   while pending.pop() is some(name) {
     invariant every waiting in pending { found.has(waiting) }
     invariant is_within(names, found) and is_reached(found, names, stops)
+    invariant has_reasons(found, names, stops)
     invariant every stop in stops {
       every need in stop.needs {
         if found.has(need) { found.has(stop.name) or pending.has(need) }
@@ -24,6 +25,7 @@ pub fn with_dependents(names: Set<Text>, stops: [Stop]) -> Set<Text> {
       invariant found.has(name)
       invariant every waiting in pending { found.has(waiting) }
       invariant is_within(names, found) and is_reached(found, names, stops)
+      invariant has_reasons(found, names, stops)
       invariant every stop in stops {
         every need in stop.needs {
           if found.has(need) {
@@ -83,6 +85,15 @@ pub spec fn has_dependents(names: Set<Text>, stops: [Stop]) -> Bool {
 pub spec fn is_reached(found: Set<Text>, names: Set<Text>, stops: [Stop]) -> Bool {
   every other: Set<Text> {
     if is_within(names, other) and has_dependents(other, stops) { is_within(found, other) }
+  }
+}
+
+// Says whether each of `found` is one of `names`, or needs one of `found`.
+pub spec fn has_reasons(found: Set<Text>, names: Set<Text>, stops: [Stop]) -> Bool {
+  every name in found {
+    names.has(name) or any stop in stops {
+      stop.name == name and stop.needs.any(need => found.has(need))
+    }
   }
 }
 

@@ -1,7 +1,7 @@
 // A visit as the staff wrote it, and how its file is read.
 import system
 import unicode
-import ./needs { with_dependents }
+import ./needs { has_dependents, with_dependents }
 import ./pictures { Picture }
 
 // A step or a break. A stand-in is a step too, and follows the one that it replaces.
@@ -46,6 +46,33 @@ pub spec fn stops_of(part: Part) -> List<Stop> {
   match part {
     :step(stop) | :pause(stop) => [stop]
     :choice(Choice { options, .. }) => all_stops(options)
+  }
+}
+
+// The claims about stand-ins suppose this of a visit, and `parse` refuses a file that breaks it.
+pub spec fn is_well_formed(stops: [Stop]) -> Bool {
+  has_settled_places(stops) and every at, stop in stops {
+    (every earlier in stops[..at] { stop.name != earlier.name and stop.name != earlier.place() })
+      and (stop.replaces is none or (at > 0 and stops[at - 1].place() == stop.place()))
+  }
+}
+
+// Says whether `stop` is a stand-in, or a step that has one.
+pub spec fn has_alternative(stop: Stop, stops: [Stop]) -> Bool {
+  any other in stops { other.replaces == stop.place() }
+}
+
+// Says whether none of those depends on a stand-in.
+spec fn has_settled_places(stops: [Stop]) -> Bool {
+  any unsettled: Set<Text> { keeps_apart(unsettled, stops) }
+}
+
+// Says whether `unsettled` has every stand-in and all that depends on one, but nothing that a
+// stand-in or its step needs.
+spec fn keeps_apart(unsettled: Set<Text>, stops: [Stop]) -> Bool {
+  has_dependents(unsettled, stops) and every stop in stops {
+    (stop.replaces is none or unsettled.has(stop.name))
+      and not (has_alternative(stop, stops) and stop.needs.any(need => unsettled.has(need)))
   }
 }
 
@@ -105,6 +132,8 @@ const default_title = "My haircut"
 
 // Reads a visit's file, in the format that README.md describes.
 pub fn parse(text: Str) -> Visit {
+  claim if succeeds { has_settled_places(stops_in(result.path)) }
+
   var reader = Reader {}
   for index, line in split_lines(text.trim_prefix("\u{feff}")) {
     reader.read_line(index + 1, line) catch problem {
@@ -266,6 +295,8 @@ fn Reader.finish(take self) -> Visit {
 // What fills a place mustn't hang on which stand-ins are drawn. Otherwise a step could need its own
 // stand-in, and so be drawn only if it isn't.
 fn check_stand_ins(stops: [Stop]) {
+  claim succeeds == has_settled_places(stops)
+
   stand_ins = Set.of(stops.filter(stop => stop.replaces is not none).map(stop => stop.name))
   replaced = Set.of(stops.filter_map(stop => stop.replaces))
   unsettled = with_dependents(stand_ins, stops)
