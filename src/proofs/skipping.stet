@@ -1,0 +1,288 @@
+// The terms that skipping's claims use, and the lemmas that prove them.
+part of skipping
+
+spec fn is_asked(stop: Stop, skips: [Text]) -> Bool {
+  any name in skips { name == stop.name or name == stop.picture.name }
+}
+
+spec fn is_ruled_out(stop: Stop, skipped: Set<Text>, skips: [Text]) -> Bool {
+  is_asked(stop, skips) or stop.needs.any(need => skipped.has(need))
+}
+
+spec fn has_stand_in(path: [Part]) -> Bool {
+  any stop in stops_in(path) { stop.replaces is not none }
+}
+
+spec fn is_known(name: Text, path: [Part]) -> Bool {
+  any stop in stops_in(path) { name == stop.name or name == stop.picture.name }
+}
+
+// Says whether `names` has each stop that was asked for, and each stop that needs one of `names`.
+spec fn is_closed(names: Set<Text>, stops: [Stop], skips: [Text]) -> Bool {
+  every stop in stops {
+    if is_ruled_out(stop, names, skips) { names.has(stop.name) }
+  }
+}
+
+// Says whether `names` is the smallest closed set that has all of `untried`.
+spec fn is_least_closed(
+  names: Set<Text>,
+  untried: Set<Text>,
+  stops: [Stop],
+  skips: [Text],
+) -> Bool {
+  is_closed(names, stops, skips) and is_within(untried, names) and every other: Set<Text> {
+    if is_closed(other, stops, skips) and is_within(untried, other) { is_within(names, other) }
+  }
+}
+
+spec fn are_stand_ins(names: Set<Text>, stops: [Stop]) -> Bool {
+  every name in names {
+    any stop in stops { stop.name == name and stop.replaces is not none }
+  }
+}
+
+spec fn is_place_taken(stop: Stop, others: [Stop], skipped: Set<Text>) -> Bool {
+  any other in others {
+    other.place() == stop.place() and not skipped.has(other.name)
+  }
+}
+
+// Says whether `untried` has just those stops whose place is taken by an earlier one.
+spec fn takes_turns(untried: Set<Text>, skipped: Set<Text>, stops: [Stop]) -> Bool {
+  every at, stop in stops {
+    untried.has(stop.name) == is_place_taken(stop, stops[..at], skipped)
+  }
+}
+
+// Says whether just the right stops are skipped and untried.
+spec fn follows_rules(
+  skipped: Set<Text>,
+  untried: Set<Text>,
+  stops: [Stop],
+  skips: [Text],
+) -> Bool {
+  is_least_closed(skipped, untried, stops, skips)
+    and are_stand_ins(untried, stops)
+    and (not is_well_formed(stops) or takes_turns(untried, skipped, stops))
+    and every name in skipped { untried.has(name) or has_reason(name, skipped, stops, skips) }
+}
+
+spec fn has_reason(name: Text, skipped: Set<Text>, stops: [Stop], skips: [Text]) -> Bool {
+  any stop in stops { stop.name == name and is_ruled_out(stop, skipped, skips) }
+}
+
+// Says whether skipping leaves `kept`, which fills `places`.
+spec fn is_left(kept: [Part], places: Set<Text>, path: [Part], skips: [Text]) -> Bool {
+  (every place: Text { places.has(place) == places_in(kept).has(place) })
+    and any skipped: Set<Text>, untried: Set<Text> {
+      follows_rules(skipped, untried, stops_in(path), skips) and is_pruned(kept, path, skipped)
+    }
+}
+
+spec fn steps_in(path: [Part]) -> List<Stop> { path.flat_map(part => steps_of(part)) }
+
+spec fn all_steps(options: [List<Part>]) -> List<Stop> {
+  options.flat_map(option => steps_in(option))
+}
+
+spec fn steps_of(part: Part) -> List<Stop> {
+  match part {
+    :step(stop) => [stop]
+    :pause(_) => []
+    :choice(Choice { options, .. }) => all_steps(options)
+  }
+}
+
+spec fn has_step_left(path: [Part], skipped: Set<Text>) -> Bool {
+  any step in steps_in(path) { not skipped.has(step.name) }
+}
+
+// This lists each choice before the parts that are inside it, as the file does.
+spec fn parts_in(path: [Part]) -> List<Part> { path.flat_map(part => parts_of(part)) }
+
+spec fn parts_of(part: Part) -> List<Part> {
+  match part {
+    :step(_) | :pause(_) => [part]
+    :choice(choice) => [part] + choice.options.flat_map(option => parts_in(option))
+  }
+}
+
+spec fn places_in(path: [Part]) -> List<Text> { stops_in(path).map(stop => stop.place()) }
+
+spec fn losses_in(path: [Part], filled: Set<Text>) -> List<Loss> {
+  path.flat_map(part => own_loss(part, filled) + inner_losses(part, filled))
+}
+
+spec fn inner_losses(part: Part, filled: Set<Text>) -> List<Loss> {
+  :choice(choice) = part else return []
+  choice.options.flat_map(option => losses_in(option, filled))
+}
+
+spec fn own_loss(part: Part, filled: Set<Text>) -> List<Loss> {
+  if any step in steps_of(part) { filled.has(step.place()) } { return [] }
+  match part {
+    :step(Stop { line_number, is_essential: true, .. }) => [Loss { line_number, kind: :step }]
+    :choice(Choice { line_number, is_essential: true, .. }) => [Loss { line_number, kind: :choice }]
+    else => []
+  }
+}
+
+spec fn has_real_choices(path: [Part]) -> Bool {
+  every part in path {
+    if part is :choice(Choice { options, .. }) {
+      options.size >= 2
+        and every option in options { not steps_in(option).is_empty() and has_real_choices(option) }
+    }
+  }
+}
+
+// A path is written out as these, much as in its file, so two paths with the same lines look alike.
+spec type Line = step(Stop) | pause(Stop) | choice | option | end
+
+spec fn lines_in(path: [Part]) -> List<Line> { path.flat_map(part => lines_of(part)) }
+
+spec fn lines_of(part: Part) -> List<Line> {
+  match part {
+    :step(stop) => [:step(stop)]
+    :pause(stop) => [:pause(stop)]
+    :choice(Choice { options, .. }) => [Line.choice] + option_lines(options) + [Line.end]
+  }
+}
+
+spec fn option_lines(options: [List<Part>]) -> List<Line> {
+  options.flat_map(option => [Line.option] + lines_in(option))
+}
+
+// These are the lines that should be left once the stops in `skipped` are struck out.
+spec fn lines_left_in(path: [Part], skipped: Set<Text>) -> List<Line> {
+  path.flat_map(part => lines_left_of(part, skipped))
+}
+
+spec fn lines_left_of(part: Part, skipped: Set<Text>) -> List<Line> {
+  match part {
+    :step(stop) | :pause(stop) => if skipped.has(stop.name) { [] } else { lines_of(part) }
+    :choice(Choice { options, .. }) => choice_lines_left(options, skipped)
+  }
+}
+
+// A choice stays a choice while two of its options have a step left.
+spec fn choice_lines_left(options: [List<Part>], skipped: Set<Text>) -> List<Line> {
+  if options.count(option => has_step_left(option, skipped)) >= 2 {
+    [Line.choice] + option_lines_left(options, [:option], skipped) + [Line.end]
+  } else {
+    option_lines_left(options, [], skipped)
+  }
+}
+
+spec fn option_lines_left(
+  options: [List<Part>],
+  heading: [Line],
+  skipped: Set<Text>,
+) -> List<Line> {
+  options.flat_map(option => {
+    if has_step_left(option, skipped) { heading + lines_left_in(option, skipped) } else { [] }
+  })
+}
+
+spec fn is_pruned(kept: [Part], path: [Part], skipped: Set<Text>) -> Bool {
+  steps_in(kept) == steps_in(path).filter(step => not skipped.has(step.name))
+    and every stop in stops_in(kept) { stops_in(path).has(stop) and not skipped.has(stop.name) }
+}
+
+proof fn pruned_joins(kept: [Part], path: [Part], more: [Part], rest: [Part], skipped: Set<Text>) {
+  require is_pruned(kept, path, skipped), is_pruned(more, rest, skipped)
+  claim is_pruned(kept + more, path + rest, skipped)
+}
+
+proof fn nothing_struck_out(path: [Part], skipped: Set<Text>) {
+  require has_real_choices(path), every name: Text { not skipped.has(name) }
+  claim lines_left_in(path, skipped) == lines_in(path)
+
+  prove every part in path { lines_left_of(part, skipped) == lines_of(part) } by {
+    if part is :choice(Choice { options, .. }) {
+      prove every option in options { lines_left_in(option, skipped) == lines_in(option) } by {
+        nothing_struck_out(option, skipped)
+      }
+
+      prove every option in options { has_step_left(option, skipped) }
+    }
+  }
+}
+
+// Leaving out what depends on the untried stand-ins doesn't empty the place of any stand-in.
+proof fn places_stay_filled(
+  stops: [Stop],
+  ruled_out: Set<Text>,
+  untried: Set<Text>,
+  unused: Set<Text>,
+  skipped: Set<Text>,
+) {
+  require is_well_formed(stops), are_stand_ins(untried, stops)
+  require takes_turns(untried, ruled_out, stops), needs.is_reached(unused, untried, stops)
+  require needs.has_reasons(unused, untried, stops)
+  require every name: Text {
+    skipped.has(name) == (ruled_out.has(name) or unused.has(name))
+  }
+
+  claim takes_turns(untried, skipped, stops)
+
+  prove every stop in stops {
+    if visit.has_alternative(stop, stops) and unused.has(stop.name) { untried.has(stop.name) }
+  }
+
+  prove every at, stop in stops {
+    if untried.has(stop.name) { is_place_taken(stop, stops[..at], skipped) }
+  } by {
+    first_in_place(stops, ruled_out, untried, at)
+  }
+}
+
+proof fn first_in_place(stops: [Stop], ruled_out: Set<Text>, untried: Set<Text>, at: Int) {
+  require takes_turns(untried, ruled_out, stops), 0 <= at < stops.size
+  claim if untried.has(stops[at].name) {
+    any first in stops[..at] {
+      first.place() == stops[at].place()
+        and not ruled_out.has(first.name)
+        and not untried.has(first.name)
+    }
+  }
+
+  if stops[..at].find_where(
+    stop => stop.place() == stops[at].place() and not ruled_out.has(stop.name)
+  ) is some(first) {
+    prove not untried.has(stops[first].name)
+  }
+}
+
+proof fn one_for_each_place(stops: [Stop], skips: [Text], skipped: Set<Text>, untried: Set<Text>) {
+  require is_well_formed(stops), follows_rules(skipped, untried, stops, skips)
+  claim every one in stops {
+    every other in stops {
+      if one.place() == other.place() {
+        one == other or skipped.has(one.name) or skipped.has(other.name)
+      }
+    }
+  }
+
+  claim every stop in stops {
+    is_ruled_out(stop, skipped, skips) or is_place_taken(stop, stops, skipped)
+  }
+}
+
+proof fn no_part_lost(path: [Part], filled: Set<Text>) {
+  require losses_in(path, filled).is_empty()
+  claim every part in parts_in(path) { own_loss(part, filled).is_empty() }
+
+  prove every part in path {
+    every inner in parts_of(part) { own_loss(inner, filled).is_empty() }
+  } by {
+    if part is :choice(choice) {
+      prove every option in choice.options {
+        every each in parts_in(option) { own_loss(each, filled).is_empty() }
+      } by {
+        no_part_lost(option, filled)
+      }
+    }
+  }
+}
