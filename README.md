@@ -1,6 +1,6 @@
 # Haircut Picture Path
 
-Lays out a child's salon visit as a winding picture path, on large SVG pages to print or send. Steps have a picture and a check box, choices split and rejoin, and breaks are side loops. What the child prefers to skip is left out, along with all that depends on it.
+Lays out a child's salon visit as a winding picture path, on large SVG pages to print or send. Steps have a picture and a check box, choices split and rejoin, and breaks are side loops. What the child prefers to skip is left out, along with all that depends on it, and a stand-in can show what happens instead.
 
 ## Running it
 Build it with `stet build`, and then:
@@ -11,9 +11,9 @@ tmp/main draw examples/haircut.visit -o tmp/sam --title "Sam's haircut" --skip c
 tmp/main pictures > tmp/pictures.svg
 ```
 
-`draw` saves page-1.svg, page-2.svg and so on, in place of any pages that it drew in that folder before, and says what it left out and why. `--paper` is a3 (the default), a4, letter or tabloid, and `--across` is how many steps fit in a row (4). `pictures` shows the 32 built-in pictures with their names.
+`draw` saves page-1.svg, page-2.svg and so on, in place of any pages that it drew in that folder before, and says what it left out and why, and which stand-ins it drew. `--paper` is a3 (the default), a4, letter or tabloid, and `--across` is how many steps fit in a row (4). `pictures` shows the 32 built-in pictures with their names.
 
-It exits with 1 for a mistake in the visit, 2 for a wrong option or a file that can't be read, and 3 if the pages or the report can't be written.
+It exits with 1 for a mistake in the visit or a lost essential, 2 for a wrong option or a file that can't be read, and 3 if the pages or the report can't be written.
 
 ## Writing a visit
 ```text
@@ -24,12 +24,15 @@ step cape: I wear a cape
 step wash: Warm water on my hair
 step towel, needs wash: A towel pats it dry
 break toy: I can cuddle my toy
-choice
+choice essential
   step scissors: Scissors go snip, snip
 or
   step ears, picture headphones, needs clippers: I put on ear defenders
   step clippers: Clippers buzz and tickle
 end
+step dryer, essential: The dryer blows warm air
+instead pat, picture towel: A soft towel dries my hair
+instead air, picture wait: My hair dries by itself
 step home: We go home
 
 skip wash
@@ -39,6 +42,8 @@ skip wash
 - **needs** lists the steps that it depends on, with spaces between them. If any of those is left out, so is this one.
 - A **choice** has two or more options, with `or` between them. An option has at least one step, and may have breaks and choices of its own.
 - **skip**, like `--skip`, names steps, breaks or pictures to leave out. A name that matches nothing is refused, in case it's misspelled.
+- **instead** is written like a step, and stands in for the step above it. If that step is left out, for any reason, the first of its stand-ins that isn't skipped, and needs nothing that's left out, is drawn in its place. Whatever needs the step itself is still left out. In all else a stand-in is a step: it can be skipped, and what needs it is left out unless it's drawn. But a stand-in, or a step that has one, can't need any stand-in, even through other steps.
+- **essential** goes after a comma on a step, or after `choice`. An essential step or one of its stand-ins has to be drawn, even inside an option, and an essential choice has to have a step left. Otherwise nothing is saved, and the error gives the line. A break or a stand-in can't be essential.
 
 Three things to watch for:
 - Put a step that belongs to just one option inside that option. A step may need a later step, or one in a choice, but if the towel comes after the choice of wash or spray, a child who picks the spray is led to it too.
@@ -47,13 +52,15 @@ Three things to watch for:
 
 ## What's proved, and what's tested
 Proved of skipping, for any visit that has been read:
-- Nothing is kept that's skipped, or that needs a skipped step, directly or through others.
+- Nothing is kept that's skipped, or that needs a step or a stand-in that isn't kept, directly or through others.
+- Of a step and its stand-ins, the first that isn't ruled out in that way is kept, and no other. So its place is only empty if they all are.
 - Every other step is kept, in the order and the option that it was written in. So is every other break, unless its option has no step left.
 - A choice stays a choice while two of its options have a step left, and no option is ever offered without one.
-- Skipping refuses a visit if a skip matches nothing or no step would be left, and not otherwise.
+- Each essential step is kept, or one of its stand-ins is, and each essential choice keeps a step.
+- Skipping refuses a visit if a skip matches nothing, an essential would be lost or no step would be left, and not otherwise. It gives the first of those reasons, and the first essential that's lost.
 - `draw` skips both what the file says and what `--skip` says, lays out only what's left, and passes that layout on to be saved. It only exits with 0 if saving succeeded.
 
-These proofs know a step by its name. That no two share one is checked as the file is read, which is only tested.
+These proofs know a step by its name. That no two share one, and that each stand-in belongs to the step above it, come from reading the file, which is only tested. It's proved that no file is accepted in which a stand-in, or a step that has one, depends on a stand-in.
 
 Proved of the layout, which says where each card, sign and road goes:
 - Each step and break that's kept has one card, and there are no other cards.
@@ -66,7 +73,8 @@ Proved of the layout, which says where each card, sign and road goes:
 The layout's proofs take a road as a thin line with sharp corners, and stop before the SVG is written. They're about runs that finish, so it's only tested that no visit crashes the program.
 
 Only tested:
-- Reading the file and the options, and which mistakes in them are refused.
+- Reading the file and the options, and which mistakes in them are refused, with which line.
+- The report, which is compared with a model's on made-up visits.
 - That the SVG keeps the rules above, with roads at their full width and their corners rounded. The tests make up visits, follow the path in their SVG, and compare it with a model of the spec. That also shows that there's no stray road, and no junction where there shouldn't be one. Roads that share a fork or a join are only tested as thin lines, and in a large choice they do run together for some way.
 - That every card shows its own picture. The tests know a picture by src/golden/pictures.svg, which was checked by eye.
 - That a card has all of its words, inside it and clear of its picture and its check box, and that the whole title is on the page.
