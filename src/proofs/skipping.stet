@@ -233,25 +233,6 @@ proof fn places_stay_filled(
 
   prove every at, stop in stops {
     if untried.has(stop.name) { is_place_taken(stop, stops[..at], skipped) }
-  } by {
-    first_in_place(stops, ruled_out, untried, at)
-  }
-}
-
-proof fn first_in_place(stops: [Stop], ruled_out: Set<Text>, untried: Set<Text>, at: Int) {
-  require takes_turns(untried, ruled_out, stops), 0 <= at < stops.size
-  claim if untried.has(stops[at].name) {
-    any first in stops[..at] {
-      first.place() == stops[at].place()
-        and not ruled_out.has(first.name)
-        and not untried.has(first.name)
-    }
-  }
-
-  if stops[..at].find_where(
-    stop => stop.place() == stops[at].place() and not ruled_out.has(stop.name)
-  ) is some(first) {
-    prove not untried.has(stops[first].name)
   }
 }
 
