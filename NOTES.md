@@ -1,22 +1,27 @@
 # Notes
 
 ## Open questions about the spec
-None.
+- May a family pick its way past an essential step or choice that's in another option? For now it can't: rule 8 holds, and the visit is refused as for any lost essential.
+- Should a step in the picked option be drawn if it needs a step in another option? For now it isn't: rule 1 holds. So with the example, `--pick no-gel` draws neither gel card, since `no-gel` needs `gel`.
 
 ## Rules that must always hold
 1. My child never sees anything that we skipped, or anything that needs what isn't drawn, stand-ins included.
-2. Every other step is there, once, in the order that it will happen. A stand-in is only there if it's the first that can take its step's place.
+2. Every other step is there, unless it's in an option that wasn't picked. It's there once, in the order that it will happen. A stand-in is only there if it's the first that can take its step's place.
 3. Paths never cross, and never run over a picture.
 4. Every choice joins up again before the finish, and is never split by a turn or a page.
 5. A break comes back to the very point that it left.
 6. Arrows show which way each row goes.
 7. My child sees a step or one stand-in for it, never both and never two, and its place is empty only if every one of them is ruled out.
 8. Pages are never saved with something essential missing.
+9. A choice that we've settled is never offered to my child, and nothing from its other options is on the pages.
 
 ## Other rules that a user would notice
 - An option that has no step left is dropped, along with its breaks. A choice with one option left is drawn as plain steps, and one with none disappears.
 - A step that's only useful beside another stays unless it says that it `needs` that one.
-- A need only decides what's left out, and not which option the child may take. Nor does `essential`: an essential step in an option has to be drawn, but the child may pick another option.
+- A need only decides what's left out, and not which option the child may take. Nor does `essential`: an essential step in an option has to be drawn, but the child may take another option on the day.
+- A pick settles its choices even if its own step is skipped or left out. If the picked option has no step left, it's dropped with its breaks, and the other options don't come back.
+- Picks are checked in the order given. The first bad one is the first that names no step inside a choice, or clashes with an earlier pick, and a clash names the earliest such pick. Errors give names in lower case, as they do for skips.
+- A bad pick is reported ahead of a lost essential, and of there being no steps.
 - A stand-in doesn't take on its step's needs. It may need that step, but then it can never be drawn.
 - A `title` or a `skip` line between a step and an `instead` is a mistake, like any other line that isn't blank or a comment.
 - A stand-in, or a step that has one, that needs a stand-in is only reported once the file has no other mistake.
