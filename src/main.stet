@@ -17,6 +17,7 @@ type Command =
 data Draw {
   out: cli.File,       // the folder for page-1.svg, page-2.svg and so on
   skips: List<Text>,   // leave out this step or picture too, and all that needs it
+  picks: List<Text>,   // draw just the option that has this step, in place of its choice
   title: Text?,        // use this title in place of the file's
   paper: Paper = :a3,  // the size of a page
   across: Across = 4,  // how many steps fit in a row
@@ -25,7 +26,7 @@ data Draw {
 Options is cli.Cli { command as "COMMAND" }
 
 Draw is cli.Cli {
-  out as "-o --out FOLDER", skips as "--skip NAME", paper as "--paper"
+  out as "-o --out FOLDER", skips as "--skip NAME", picks as "--pick NAME", paper as "--paper"
 }
 
 const name = "haircut-path"
@@ -42,7 +43,8 @@ fn draw(file: Path, settings: Draw) -> u8 {
   // Staff are never told that all is well while the folder still has another child's pages.
   claim if result == 0 { saving.save returned _ }
 
-  // What's saved is laid out from what skipping left, with the file's skips and the command's.
+  // What's saved is laid out from what skipping left, with the file's skips and the command's,
+  // and the command's picks.
   claim before saving.save(_, booklet) {
     last pages.lay_out returned laid_out and identical(laid_out, booklet)
   }
@@ -51,16 +53,21 @@ fn draw(file: Path, settings: Draw) -> u8 {
     last skipping.plan returned made and identical(made.path, path)
   }
 
-  claim before skipping.plan(path, skips) {
+  claim before skipping.plan(path, skips, picks) {
     last visit.parse returned read
       and identical(read.path, path)
       and identical(skips, read.skips + settings.skips.map(skip => visit.name_key(skip)))
+      and identical(picks, settings.picks.map(pick => visit.name_key(pick)))
   }
 
   text = io.read_text(file) catch e { return io.report(2, "haircut-path: {e}") }
   written = visit.parse(text) catch e { return io.report(1, "haircut-path: {e}") }
   skips = written.skips + settings.skips.map(skip => visit.name_key(skip))
-  plan = skipping.plan(written.path, skips) catch e { return io.report(1, "haircut-path: {e}") }
+  picks = settings.picks.map(pick => visit.name_key(pick))
+  plan = skipping.plan(written.path, skips, picks) catch e {
+    return io.report(1, "haircut-path: {e}")
+  }
+
   booklet =
     pages.lay_out(settings.title else written.title, plan.path, settings.paper, settings.across)
 

@@ -1,13 +1,15 @@
-// Takes what a child skips out of a path, picks the stand-ins, and joins up what's left.
+// Takes what's skipped or unpicked out of a path, fills in the stand-ins, and joins up what's left.
 part proofs/skipping
 
 import system
 import ./needs { is_within }
+import ./picking
 import ./visit { Choice, Part, Stop, all_stops, is_well_formed, list_stops, stops_in }
 
 // `path` is all that the rest of the program gets, so it can't draw what was left out.
-// `skipped` includes `untried`, the stand-ins whose place was filled before their turn came.
-pub data Plan { path: List<Part>, skipped: Set<Text>, untried: Set<Text> }
+// `skipped` includes `untried`, the stand-ins whose place was filled before their turn came, and
+// `unpicked`, the stops in options that weren't picked.
+pub data Plan { path: List<Part>, skipped: Set<Text>, untried: Set<Text>, unpicked: Set<Text> }
 
 // An essential step or choice that has nothing left.
 pub data Loss { line_number: Int, kind: LossKind }
@@ -27,9 +29,9 @@ pub Refusal is Shown {
   }
 }
 
-// Returns the path without the stops that `skips` names, the stand-ins that aren't called for, or
-// any stop that depends on one of those.
-pub fn plan(path: [Part], skips: [Text]) -> Plan {
+// Returns the path without the stops that `skips` names, the options that `picks` passes over, the
+// stand-ins that aren't called for, or any stop that depends on one of those.
+pub fn plan(path: [Part], skips: [Text], picks: [Text]) -> Plan {
   // Nothing that the child asked to skip is shown, and nor is anything that needs a missing step.
   claim if succeeds {
     every stop in stops_in(result.path) {
@@ -128,7 +130,9 @@ pub fn plan(path: [Part], skips: [Text]) -> Plan {
     }
   }
 
-  (skipped, untried) = find_skipped(stops, skips)
+  // A settled choice has at most one option left, so `without` draws it as plain steps.
+  unpicked = picking.find_unpicked(path, picks)
+  (skipped, untried) = find_skipped(stops, skips, unpicked)
   prove if skips.is_empty() and not has_stand_in(path) and has_real_choices(path) {
     lines_left_in(path, skipped) == lines_in(path)
   } by {
@@ -144,16 +148,21 @@ pub fn plan(path: [Part], skips: [Text]) -> Plan {
 
   proof no_part_lost(path, filled)
   proof if is_well_formed(stops) { one_for_each_place(stops, skips, skipped, untried) }
-  Plan { path: kept, skipped, untried }
+  Plan { path: kept, skipped, untried, unpicked }
 }
 
 // Returns a line for each stand-in that's drawn, and for each stop that was tried and left out.
+// The stand-ins of an option that wasn't picked get none.
 pub fn explain(path: [Part], skips: [Text], made: Plan) -> List<Text> {
   shown = Set.of(list_stops(made.path).map(stop => stop.name))
   var report = List<Text>()
   for stop in list_stops(path) {
     if shown.has(stop.name) {
       if stop.replaces is some(step) { report.push("Drew {stop.name} in place of {step}.") }
+    } else if made.unpicked.has(stop.name) {
+      if stop.replaces is none {
+        report.push("Left out {stop.name}, which is in an option that wasn't picked.")
+      }
     } else if not made.untried.has(stop.name) {
       report.push("Left out {stop.name}, which {why_left_out(stop, skips, made.skipped)}.")
     }
@@ -176,11 +185,11 @@ fn why_left_out(stop: Stop, skips: [Text], skipped: Set<Text>) -> Text {
 }
 
 // Returns a Plan's `skipped` and `untried`.
-fn find_skipped(stops: [Stop], skips: [Text]) -> (Set<Text>, Set<Text>) {
+fn find_skipped(stops: [Stop], skips: [Text], unpicked: Set<Text>) -> (Set<Text>, Set<Text>) {
   claim follows_rules(result.0, result.1, stops, skips)
 
   // No stand-in, or step that has one, depends on a stand-in, so one pass settles every place.
-  ruled_out = find_ruled_out(stops, skips)
+  ruled_out = find_ruled_out(stops, skips, unpicked)
   untried = find_untried(stops, ruled_out)
   unused = needs.with_dependents(untried, stops)
   spec before = ruled_out
@@ -192,7 +201,7 @@ fn find_skipped(stops: [Stop], skips: [Text]) -> (Set<Text>, Set<Text>) {
   (skipped, untried)
 }
 
-fn find_ruled_out(stops: [Stop], skips: [Text]) -> Set<Text> {
+fn find_ruled_out(stops: [Stop], skips: [Text], unpicked: Set<Text>) -> Set<Text> {
   claim is_closed(result, stops, skips)
   claim every other: Set<Text> {
     if is_closed(other, stops, skips) { is_within(result, other) }
@@ -200,7 +209,9 @@ fn find_ruled_out(stops: [Stop], skips: [Text]) -> Set<Text> {
 
   claim every name in result { has_reason(name, result, stops, skips) }
 
-  asked = stops.filter(stop => skips.has(stop.name) or skips.has(stop.picture.name))
+  asked = stops.filter(
+    stop => skips.has(stop.name) or skips.has(stop.picture.name) or unpicked.has(stop.name)
+  )
   needs.with_dependents(Set.of(asked.map(stop => stop.name)), stops)
 }
 

@@ -28,7 +28,9 @@ fn outline(path: [Part]) -> Text {
     .join(" ")
 }
 
-fn skip(text: Str, skips: [Text]) -> Text { outline(plan(visit.parse(text).path, skips).path) }
+fn skip(text: Str, skips: [Text], picks: [Text] = []) -> Text {
+  outline(plan(visit.parse(text).path, skips, picks).path)
+}
 
 test "with nothing skipped, the path is as it was written" {
   expect skip(salon, []) == outline(visit.parse(salon).path)
@@ -73,7 +75,7 @@ test "a skip that matches nothing is refused, and so is an empty visit" {
 test "staff are told why each stop was left out" {
   path = visit.parse(salon).path
   skips: List<Text> = ["wash", "clippers", "cape"]
-  expect explain(path, skips, plan(path, skips)) == [
+  expect explain(path, skips, plan(path, skips, [])) == [
     "Left out cape, which is skipped.",
     "Left out wash, which is skipped.",
     "Left out shampoo, which needs wash.",
@@ -97,9 +99,9 @@ const drying = """
   step comb: .
   """
 
-fn report(text: Str, skips: [Text]) -> List<Text> {
+fn report(text: Str, skips: [Text], picks: [Text] = []) -> List<Text> {
   path = visit.parse(text).path
-  explain(path, skips, plan(path, skips))
+  explain(path, skips, plan(path, skips, picks))
 }
 
 test "a place goes to its step, or else to the first stand-in that isn't ruled out" {
@@ -140,8 +142,8 @@ test "staff are told of each stand-in that was tried, and of no other" {
   ]
 }
 
-fn expect_lost(text: Str, skips: [Text], line_number: Int, kind: LossKind) {
-  _ = skip(text, skips) catch Refusal(refusal) {
+fn expect_lost(text: Str, skips: [Text], line_number: Int, kind: LossKind, picks: [Text] = []) {
+  _ = skip(text, skips, picks) catch Refusal(refusal) {
     expect refusal == :lost_essential(Loss { line_number, kind })
     return
   }
@@ -184,4 +186,71 @@ test "an unknown skip is reported first, then the first lost essential, then an 
   expect skip(nested, all + ["wsh"]) fails Refusal.unknown_skip("wsh")
   expect_lost(nested, all[..4], 2, :choice)
   expect_lost(nested, all, 1, :choice)
+}
+
+const washing = """
+  step hang, picture door, needs towel: .
+  choice
+    step wash: .
+    instead shampoo: .
+    step towel: .
+    break toy: .
+  or
+    step spray: .
+    choice
+      step book: .
+    or
+      step ball: .
+    end
+  end
+  step dryer, needs wash: .
+  instead pat, picture towel: .
+  break drink, needs shampoo: .
+  step home: .
+  """
+
+test "a picked option takes its choice's place, and a choice inside it is still offered" {
+  expect skip(washing, [], picks: ["towel"]) == "hang wash towel *toy dryer home"
+  expect skip(washing, [], picks: ["spray"]) == "spray (book | ball) pat home"
+  expect skip(washing, [], picks: ["ball"]) == "spray ball pat home"
+}
+
+test "a skip outranks a pick, and doesn't bring the other options back" {
+  expect skip(washing, ["wash"], picks: ["wash"]) == "hang shampoo towel *toy pat *drink home"
+  expect skip(washing, ["ball"], picks: ["ball"]) == "spray pat home"
+  expect report(washing, ["wash", "shampoo", "towel"], picks: ["wash"])
+    .has("Left out toy, which is in an option that has no step left.")
+  expect skip(washing, ["wash", "shampoo", "towel"], picks: ["wash"]) == "home"
+}
+
+test "staff are told of an unpicked option's steps and breaks, and of what needed them" {
+  expect report(washing, each([], ["wash", "toy"], ["wash", "shampoo"]), picks: ["spray"]) == [
+    "Left out hang, which needs towel.",
+    "Left out wash, which is in an option that wasn't picked.",
+    "Left out towel, which is in an option that wasn't picked.",
+    "Left out toy, which is in an option that wasn't picked.",
+    "Left out dryer, which needs wash.",
+    "Drew pat in place of dryer.",
+    "Left out drink, which needs shampoo.",
+  ]
+}
+
+test "a picked step is left out if it needs a step in another option" {
+  text = "choice\nstep gel: .\nor\nstep no, needs gel: .\nend\nstep home: ."
+  expect skip(text, [], picks: ["no"]) == "home"
+  expect report(text, [], picks: ["no"])
+    == ["Left out gel, which is in an option that wasn't picked.", "Left out no, which needs gel."]
+}
+
+test "a pick can't lose an essential step or choice" {
+  expect_lost(nested, [], 10, :step, picks: ["scissors"])
+  expect_lost(nested, [], 2, :choice, picks: ["brush"])
+  expect_lost(nested, ["gel"], 1, :choice, picks: ["gel"])
+}
+
+test "a bad pick is reported after an unknown skip, and before a lost essential" {
+  all: List<Text> = ["scissors", "clippers", "comb", "brush", "gel"]
+  expect skip(nested, ["wsh"], picks: ["gl"]) fails Refusal.unknown_skip("wsh")
+  expect skip(nested, all, picks: ["gl"]) fails picking.BadPick.unknown("gl")
+  expect skip(nested, all, picks: ["gel", "brush"]) fails picking.BadPick.clash("gel", "brush")
 }

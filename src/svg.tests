@@ -11,7 +11,7 @@ import ./visit
 
 fn draw(file: Str, paper: Paper, across: Across) -> List<Seen> {
   written = visit.parse(file)
-  path = skipping.plan(written.path, written.skips).path
+  path = skipping.plan(written.path, written.skips, []).path
   booklet = pages.lay_out(written.title, path, paper, across)
   List.filled_by(booklet.pages.size, index => Seen(page(booklet, index + 1)))
 }
