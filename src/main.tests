@@ -263,6 +263,94 @@ test "a mistake in a stand-in is reported with its line, whatever is skipped" wi
   })
 }
 
+const choosy_salon = """
+  step chair: I sit in the big chair
+  choice
+    step wash: Warm water on my hair
+    instead shampoo: Dry shampoo is combed in
+    step towel: A towel pats it dry
+    break toy: I can cuddle my toy
+  or
+    step spray: A little spray of water
+  end
+  choice essential
+    step scissors: Scissors go snip
+  or
+    step ears, picture headphones: I put on ear defenders
+    choice
+      step clippers: Clippers buzz
+    or
+      step trimmer, picture clippers: A small trimmer hums
+    end
+  end
+  step pat, picture towel: A soft towel dries my hair
+  """
+
+fn choices_saved() -> Int {
+  Seen(page(1)).things.count(thing => thing.words == "I choose")
+}
+
+// The result of a run that ends by reporting `names` as unpicked.
+fn passed_over(names: [Text], before: Str = "") -> CommandResult {
+  lines = names.map(name => "Left out {name}, which is in an option that wasn't picked.\n")
+  CommandResult { stdout: "{before}{lines.join("")}Saved 1 page.\n" }
+}
+
+test "draw saves just the picked options, and says what was in the others" with scenarios {
+  scenarios.run(main, autostart: false, files: [("in", choosy_salon)], () => {
+    expect run_command("draw in -o out --pick spray --pick scissors")
+      == passed_over(["wash", "towel", "toy", "ears", "clippers", "trimmer"])
+    expect pictures_saved() == "chair spray scissors towel" and choices_saved() == 0
+
+    expect run_command("draw in -o out --pick TRIMMER") == passed_over(["scissors", "clippers"])
+    expect pictures_saved() == "chair wash towel toy spray headphones clippers towel"
+    expect choices_saved() == 1 and not page(1).contains("buzz")
+
+    expect run_command("draw in -o out --pick wash --pick towel --pick clippers")
+      == passed_over(["spray", "scissors", "trimmer"])
+    expect pictures_saved() == "chair wash towel toy headphones clippers towel"
+    expect choices_saved() == 0 and not page(1).contains("trimmer")
+  })
+}
+
+test "picks can be used along with skips" with scenarios {
+  scenarios.run(main, autostart: false, files: [("in", choosy_salon)], () => {
+    before = "Left out wash, which is skipped.\nDrew shampoo in place of wash.\n"
+    expect run_command("draw in -o out --pick towel --pick ears --skip wash")
+      == passed_over(["spray", "scissors"], before)
+    expect pictures_saved() == "chair shampoo towel toy headphones clippers clippers towel"
+    expect choices_saved() == 1
+
+    expect run_command("draw in -o out --pick scissors --skip clippers")
+      == passed_over(["ears", "clippers", "trimmer"])
+    expect pictures_saved() == "chair wash towel toy spray scissors towel" and choices_saved() == 1
+  })
+}
+
+test "after a bad pick, there's no report and the folder is as it was" with scenarios {
+  scenarios.run(main, autostart: false, files: [("in", choosy_salon), ("bad", "or")], () => {
+    expect run_command("draw in -o out").exit_code == 0
+    earlier = page(1)
+    expect run_command("draw in -o out --pick chair")
+      == refused(`can't pick "chair", since no step inside a choice has that name`)
+    expect run_command("draw in -o out --pick spray --pick shampoo")
+      == refused(`can't pick "shampoo", since no step inside a choice has that name`)
+    expect run_command("draw in -o out --pick scissors --pick trimmer")
+      == refused(`can't pick both "scissors" and "trimmer"`)
+    expect run_command("draw in -o out --pick chair --skip wsh")
+      == refused(`can't skip "wsh", since nothing in the visit has that name or picture`)
+    expect run_command("draw bad -o out --pick chair")
+      == refused(`line 1: "or" isn't inside a choice`)
+    expect page(1) == earlier
+  })
+}
+
+test "the help shows --pick" with scenarios {
+  scenarios.run(main, autostart: false, () => {
+    expect run_command("draw --help").stdout.contains("--pick NAME")
+  })
+}
+
 test "staff are told when the pages can't be saved" with scenarios {
   scenarios.run(main, autostart: false, files: [("in", salon), ("out/page-1.svg", "mine")], () => {
     expect run_command("draw in -o out") == CommandResult {
