@@ -11,7 +11,11 @@ pub data Stop {
   kind: Kind,
   is_essential: Bool,
   needs: List<Text> = [],
+  within: List<Branch>,
 }
+
+// One option of the choice that begins on `line_number`.
+pub data Branch { line_number: Int, option: Int }
 
 pub table Kind | keyword: Str {
   step         | "step"
@@ -26,7 +30,9 @@ pub type MadeUp {
   stops: List<Stop> = [],
   items: List<Item> = [],
   skips: List<Text> = [],
+  picks: List<Text> = [],
   line_count: Int = 1,
+  open: List<Branch> = [],  // These are the options that the next line is in.
 }
 
 const pictures: List<Text> = ["comb", "wash", "cape", "toy", "gel", "book", "ball", "dryer", "pay"]
@@ -73,6 +79,23 @@ pub fn MadeUp.tangle(edit self, edit rng: random.Rng) {
   for _ in 0..rng.below(@stops.size) { @add_skip(edit rng) }
 }
 
+// Adds a few picks, and now and then a bad one.
+pub fn MadeUp.add_picks(edit self, edit rng: random.Rng) {
+  pickable = @stops.filter(stop => stop.can_be_picked())
+  for _ in 0..1 + rng.below(4) {
+    if not pickable.is_empty() and rng.below(6) != 0 {
+      @picks.push(pickable[rng.below(pickable.size)].name)
+    } else {
+      stop = @stops[rng.below(@stops.size)]
+      @picks.push(if rng.below(4) == 0 { stop.picture } else { stop.name })
+    }
+
+    if @bad_pick() is not none and rng.below(4) != 0 { _ = @picks.pop() }
+  }
+}
+
+pub fn MadeUp.pick_options(self) -> Text { @picks.map(pick => " --pick {pick}").join("") }
+
 fn MadeUp.add_need(edit self, edit rng: random.Rng, index: Int) {
   steps = @stops.filter(stop => stop.kind is not :pause)
   @stops[index].needs.push(steps[rng.below(steps.size)].name)
@@ -92,8 +115,10 @@ fn MadeUp.make_items(edit self, edit rng: random.Rng, count: Int, depth: Int) ->
       @line_count += 1
       line_number = @line_count
       var options = List<List<Item>>()
-      for _ in 0..2 + rng.below(2) * rng.below(4) {
+      for option in 0..2 + rng.below(2) * rng.below(4) {
+        @open.push(Branch { line_number, option })
         options.push(@make_items(edit rng, 1 + rng.below(3), depth + 1))
+        _ = @open.pop()
         @line_count += 1
       }
 
@@ -117,7 +142,16 @@ fn MadeUp.make_stop(edit self, edit rng: random.Rng, kind: Kind) -> Item {
   words = name + make_words(edit rng, size)
   is_essential = kind is :step and rng.below(20) == 0
   @line_count += 1
-  @stops.push(Stop { line_number: @line_count, name, picture, words, kind, is_essential })
+  @stops.push(Stop {
+    line_number: @line_count,
+    name,
+    picture,
+    words,
+    kind,
+    is_essential,
+    within: @open,
+  })
+
   :stop(@stops.size - 1)
 }
 
@@ -181,11 +215,46 @@ pub fn MadeUp.mistaken_line(self) -> Int? {
   none
 }
 
+// "NAME is the name of a step inside a choice."
+fn Stop.can_be_picked(self) -> Bool { @kind is :step and not @within.is_empty() }
+
+// Says whether two stops "are in different options of one choice".
+fn Stop.is_rival(self, other: Stop) -> Bool {
+  @within.any(
+    mine => other.within.any(
+      theirs => mine.line_number == theirs.line_number and mine.option != theirs.option
+    )
+  )
+}
+
+// "Of several bad picks, report the first."
+fn MadeUp.bad_pick(self) -> Text? {
+  for at, pick in @picks {
+    if not @stops.any(stop => stop.name == pick and stop.can_be_picked()) {
+      return "can't pick \"{pick}\", since no step inside a choice has that name"
+    }
+
+    for earlier in @picks[..at] {
+      if @stop_named(earlier).is_rival(@stop_named(pick)) {
+        return "can't pick both \"{earlier}\" and \"{pick}\""
+      }
+    }
+  }
+
+  none
+}
+
+// "The choice's other options are left off, with all their steps, stand-ins and breaks."
+fn MadeUp.is_unpicked(self, index: Int) -> Bool {
+  @picks.any(pick => @stop_named(pick).is_rival(@stops[index]))
+}
+
 // "A skipped step never appears, and neither does a step that depends on it."
 fn MadeUp.is_drawn(self, index: Int) -> Bool {
-  (@all_needs(index) + [index]).all(
-    at => @is_tried(at) and not @skips.has(@stops[at].name) and not @skips.has(@stops[at].picture)
-  )
+  (@all_needs(index) + [index]).all(at => {
+    is_skipped = @skips.has(@stops[at].name) or @skips.has(@stops[at].picture)
+    @is_tried(at) and not is_skipped and not @is_unpicked(at)
+  })
 }
 
 // "When it's left out, for any reason, its stand-ins are tried in order."
@@ -209,8 +278,10 @@ fn MadeUp.has_step(self, items: [Item], hidden: Set<Text>) -> Bool {
   })
 }
 
-// Returns the error for a visit whose skips leave too little of it.
+// Returns the error for a bad pick, or for a visit that has too little left.
 pub fn MadeUp.refusal(self) -> Text? {
+  if @bad_pick() is some(message) { return message }
+
   hidden = @hidden()
   if @losses(@items, hidden).min() is some((line_number, kind)) {
     return "line {line_number}: nothing is left of this essential {kind}"
@@ -256,6 +327,11 @@ fn MadeUp.report_on(self, items: [Item], hidden: Set<Text>) -> List<Text> {
 fn MadeUp.report_line(self, index: Int, hidden: Set<Text>, is_dropped: Bool) -> Text? {
   Stop { name, picture, kind, needs, .. } = @stops[index]
   missing = needs.filter(need => hidden.has(need))
+  if @is_unpicked(index) {
+    if kind is :stand_in { return none }
+    return "Left out {name}, which is in an option that wasn't picked."
+  }
+
   if not @is_tried(index) { return none }
   if @skips.has(name) { return "Left out {name}, which is skipped." }
   if @skips.has(picture) {

@@ -35,14 +35,22 @@ test "draw saves the pages, and says what it left out" with scenarios {
   })
 }
 
+fn saved_pages() -> List<Seen> {
+  var saved = List<Seen>()
+  while read_file("out/page-{saved.size + 1}.svg") is some(svg) { saved.push(Seen(svg)) }
+  saved
+}
+
+fn lines_about_stops(ran: CommandResult) -> Text {
+  ran.stdout.lines().filter(line => line.cut(' ').0 is not "Drawn" | "Saved").join("\n")
+}
+
 test "the saved files lead through a made-up visit, page after page" (seed: u32) with scenarios {
   var rng = random.new(seed)
   made = MadeUp(edit rng)
   scenarios.run(main, autostart: false, files: [("in", made.file())], () => {
     exit_code = run_command("draw in -o out --across 1").exit_code
-    var saved = List<Seen>()
-    while read_file("out/page-{saved.size + 1}.svg") is some(svg) { saved.push(Seen(svg)) }
-
+    saved = saved_pages()
     if made.moves() is some(moves) {
       expect exit_code == 0 and seen.follow(saved) == moves
       for number in 1..=saved.size {
@@ -64,11 +72,24 @@ test "a tangled visit gets the model's report, or its error" (seed: u32) with sc
     } else if made.refusal() is some(message) {
       expect ran == refused(message)
     } else {
-      about_stops = ran.stdout.lines().filter(line => line.cut(' ').0 is not "Drawn" | "Saved")
-      expect ran.exit_code == 0 and about_stops.join("\n") == made.report().join("\n")
+      expect ran.exit_code == 0 and lines_about_stops(ran) == made.report().join("\n")
     }
 
     expect page(1).is_empty() == (ran.exit_code != 0)
+  })
+}
+
+test "made-up picks get the model's path and report, or its error" (seed: u32) with scenarios {
+  var rng = random.new(seed), made = MadeUp(edit rng)
+  made.add_picks(edit rng)
+  scenarios.run(main, autostart: false, files: [("in", made.file())], () => {
+    ran = run_command("draw in -o out{made.pick_options()}")
+    if made.refusal() is some(message) {
+      expect ran == refused(message) and saved_pages().is_empty()
+    } else {
+      expect ran.exit_code == 0 and lines_about_stops(ran) == made.report().join("\n")
+      expect made.moves() == seen.follow(saved_pages())
+    }
   })
 }
 
