@@ -46,3 +46,20 @@ awk 'BEGIN {
   for (i = 0; i < 100000; i++) print "step s" i ", picture comb, needs s" i + 1 ": Comb"
 }' > circle
 "$PROGRAM" draw circle -o out 2>&1 | grep -q "line 1: .* can't need a stand-in"
+
+# Each of many choices is settled.
+awk 'BEGIN {
+  for (i = 0; i < 5000; i++) {
+    print "choice\nstep a" i ", picture comb: Comb\nor\nstep b" i ", picture comb: Other\nend"
+  }
+}' > choices
+picks=$(awk 'BEGIN { for (i = 0; i < 5000; i++) print "--pick a" i }')
+test "$("$PROGRAM" draw choices -o out $picks | grep -c "wasn't picked.$")" = 5000
+test "$(cat out/* | grep -c 'class="step"')" = 5000
+test "$(cat out/* | grep -cE '>(choose|Other)<')" = 0
+"$PROGRAM" draw choices -o out $picks --pick b4999 2>&1 | grep -q 'both "a4999" and "b4999"'
+
+test "$("$PROGRAM" draw wide -o out --pick s10000 | grep -c "wasn't picked.$")" = 19999
+test "$(cat out/* | grep -c 'class="step"')" = 1
+test "$("$PROGRAM" draw deep -o out --pick home | grep -c "wasn't picked.$")" = 100
+test "$(grep -c '>choose<' out/page-1.svg)" = 0

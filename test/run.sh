@@ -22,6 +22,12 @@ grep -q '^Drew shirt in place of cape.$' report
 grep -q '^Drew pat in place of dryer.$' report
 test "$(cat ola/* | grep -ciE 'cape|dryer')" = 0
 
+"$PROGRAM" draw "$example" -o kim --pick spray --pick scissors --skip dryer > report
+grep -q "^Left out towel, which is in an option that wasn't picked.$" report
+grep -q '^Drew pat in place of dryer.$' report
+test "$(cat kim/* | grep -c '>choose<')" = 1
+test "$(cat kim/* | grep -ciE 'clippers|defenders')" = 0
+
 status=0
 "$PROGRAM" draw "$example" -o uncut --skip scissors --skip clippers 2> error || status=$?
 test $status = 1
