@@ -4,7 +4,10 @@ part proofs/skipping
 import system
 import ./needs { is_within }
 import ./picking
-import ./visit { Choice, Part, Stop, all_stops, is_well_formed, list_stops, stops_in }
+import ./visit {
+  Choice, Part, Stop, all_steps, all_stops, is_well_formed, list_stops, parts_in, parts_of,
+  steps_in, steps_of, stops_in,
+}
 
 // `path` is all that the rest of the program gets, so it can't draw what was left out.
 // `skipped` includes `untried`, the stand-ins whose place was filled before their turn came, and

@@ -80,32 +80,8 @@ spec fn is_left(kept: [Part], places: Set<Text>, path: [Part], skips: [Text]) ->
     }
 }
 
-spec fn steps_in(path: [Part]) -> List<Stop> { path.flat_map(part => steps_of(part)) }
-
-spec fn all_steps(options: [List<Part>]) -> List<Stop> {
-  options.flat_map(option => steps_in(option))
-}
-
-spec fn steps_of(part: Part) -> List<Stop> {
-  match part {
-    :step(stop) => [stop]
-    :pause(_) => []
-    :choice(Choice { options, .. }) => all_steps(options)
-  }
-}
-
 spec fn has_step_left(path: [Part], skipped: Set<Text>) -> Bool {
   any step in steps_in(path) { not skipped.has(step.name) }
-}
-
-// This lists each choice before the parts that are inside it, as the file does.
-spec fn parts_in(path: [Part]) -> List<Part> { path.flat_map(part => parts_of(part)) }
-
-spec fn parts_of(part: Part) -> List<Part> {
-  match part {
-    :step(_) | :pause(_) => [part]
-    :choice(choice) => [part] + choice.options.flat_map(option => parts_in(option))
-  }
 }
 
 spec fn places_in(path: [Part]) -> List<Text> { stops_in(path).map(stop => stop.place()) }
