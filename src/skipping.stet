@@ -3,10 +3,10 @@ part proofs/skipping
 
 import system
 import ./needs { is_within }
-import ./picking
+import ./picking { are_good, holds, is_unpicked, passes_over, settles }
 import ./visit {
   Choice, Part, Stop, all_steps, all_stops, is_well_formed, list_stops, parts_in, parts_of,
-  steps_in, steps_of, stops_in,
+  steps_in, steps_of, stops_in, stops_of,
 }
 
 // `path` is all that the rest of the program gets, so it can't draw what was left out.
@@ -42,13 +42,35 @@ pub fn plan(path: [Part], skips: [Text], picks: [Text]) -> Plan {
     }
   }
 
+  // Nothing is shown from the other options of a choice that a pick settles, and nothing else is
+  // taken to be unpicked.
+  claim if succeeds { is_unpicked(result.unpicked, picks, path) }
+  claim if succeeds {
+    every stop in stops_in(result.path) {
+      every pick in picks { not passes_over(pick, stop.name, path) }
+    }
+  }
+
+  // A choice that's offered is one from the file that no pick settles.
+  claim if succeeds {
+    every offered in parts_in(result.path) {
+      if offered is :choice(Choice { line_number, .. }) {
+        any part in parts_in(path) {
+          part is :choice(written)
+            and written.line_number == line_number
+            and every pick in picks { not settles(pick, part) }
+        }
+      }
+    }
+  }
+
   // Every other step is kept, in order, and no more are skipped than have to be.
   claim if succeeds {
     steps_in(result.path) == steps_in(path).filter(step => not result.skipped.has(step.name))
   }
 
   claim if succeeds {
-    follows_rules(result.skipped, result.untried, stops_in(path), skips)
+    follows_rules(result.skipped, result.untried, stops_in(path), skips, result.unpicked)
   }
 
   // Whichever step or stand-in a card needs is on the pages too.
@@ -72,7 +94,7 @@ pub fn plan(path: [Part], skips: [Text], picks: [Text]) -> Plan {
   // A place is only empty if its step and all of its stand-ins are ruled out.
   claim if succeeds and is_well_formed(stops_in(path)) {
     every stop in stops_in(path) {
-      is_ruled_out(stop, result.skipped, skips)
+      is_ruled_out(stop, result.skipped, skips, result.unpicked)
         or is_place_taken(stop, stops_in(path), result.skipped)
     }
   }
@@ -97,28 +119,33 @@ pub fn plan(path: [Part], skips: [Text], picks: [Text]) -> Plan {
     }
   }
 
-  // With nothing to skip and no stand-ins, the visit is just as it was written.
-  claim if succeeds and skips.is_empty() and not has_stand_in(path) and has_real_choices(path) {
+  // With nothing to skip or pick and no stand-ins, the visit is just as it was written.
+  claim if succeeds
+      and skips.is_empty()
+      and picks.is_empty()
+      and not has_stand_in(path)
+      and has_real_choices(path) {
     lines_in(result.path) == lines_in(path)
   }
 
   // The child is never offered a choice of one, or an option with nothing to do.
   claim if succeeds { has_real_choices(result.path) }
 
-  // A visit is refused if a skip matches nothing, an essential would be lost or no step would be
-  // left. The first of those is given as the reason, and it isn't refused otherwise.
+  // A visit is refused if a skip matches nothing, a pick is bad, an essential would be lost or no
+  // step would be left. The first of those is the reason given, and it isn't refused otherwise.
   claim if succeeds { not steps_in(result.path).is_empty() }
   claim (fails :unknown_skip(_)) or every name in skips { is_known(name, path) }
   claim if fails :unknown_skip(name) { skips.has(name) and not is_known(name, path) }
+  claim (fails :unknown_skip(_)) or (fails picking.BadPick(_)) == not are_good(picks, path)
   claim if fails :lost_essential(loss) {
     any left: List<Part>, places: Set<Text> {
-      is_left(left, places, path, skips) and losses_in(path, places).first() == loss
+      is_left(left, places, path, skips, picks) and losses_in(path, places).first() == loss
     }
   }
 
   claim if fails :no_steps {
     any left: List<Part>, places: Set<Text> {
-      is_left(left, places, path, skips)
+      is_left(left, places, path, skips, picks)
         and steps_in(left).is_empty()
         and losses_in(path, places).is_empty()
     }
@@ -136,21 +163,30 @@ pub fn plan(path: [Part], skips: [Text], picks: [Text]) -> Plan {
   // A settled choice has at most one option left, so `without` draws it as plain steps.
   unpicked = picking.find_unpicked(path, picks)
   (skipped, untried) = find_skipped(stops, skips, unpicked)
-  prove if skips.is_empty() and not has_stand_in(path) and has_real_choices(path) {
+  prove if skips.is_empty()
+      and picks.is_empty()
+      and not has_stand_in(path)
+      and has_real_choices(path) {
     lines_left_in(path, skipped) == lines_in(path)
   } by {
-    prove is_closed(Set<Text>(), stops, skips)
+    prove is_closed(Set<Text>(), stops, skips, unpicked)
     nothing_struck_out(path, skipped)
   }
 
   kept = without(path, skipped)
   filled = Set.of(list_stops(kept).map(stop => stop.place()))
-  prove is_left(kept, filled, path, skips)
+  prove is_left(kept, filled, path, skips, picks)
   if find_loss(path, filled) is some(loss) { fail Refusal.lost_essential(loss) }
   if not has_step(kept) { fail Refusal.no_steps }
 
+  prove every part in parts_in(path) {
+    every pick in picks { not (settles(pick, part) and is_open(part, skipped)) }
+  } by {
+    settled_is_shut(part, pick, path, skipped)
+  }
+
   proof no_part_lost(path, filled)
-  proof if is_well_formed(stops) { one_for_each_place(stops, skips, skipped, untried) }
+  proof if is_well_formed(stops) { one_for_each_place(stops, skips, unpicked, skipped, untried) }
   Plan { path: kept, skipped, untried, unpicked }
 }
 
@@ -189,7 +225,7 @@ fn why_left_out(stop: Stop, skips: [Text], skipped: Set<Text>) -> Text {
 
 // Returns a Plan's `skipped` and `untried`.
 fn find_skipped(stops: [Stop], skips: [Text], unpicked: Set<Text>) -> (Set<Text>, Set<Text>) {
-  claim follows_rules(result.0, result.1, stops, skips)
+  claim follows_rules(result.0, result.1, stops, skips, unpicked)
 
   // No stand-in, or step that has one, depends on a stand-in, so one pass settles every place.
   ruled_out = find_ruled_out(stops, skips, unpicked)
@@ -205,12 +241,12 @@ fn find_skipped(stops: [Stop], skips: [Text], unpicked: Set<Text>) -> (Set<Text>
 }
 
 fn find_ruled_out(stops: [Stop], skips: [Text], unpicked: Set<Text>) -> Set<Text> {
-  claim is_closed(result, stops, skips)
+  claim is_closed(result, stops, skips, unpicked)
   claim every other: Set<Text> {
-    if is_closed(other, stops, skips) { is_within(result, other) }
+    if is_closed(other, stops, skips, unpicked) { is_within(result, other) }
   }
 
-  claim every name in result { has_reason(name, result, stops, skips) }
+  claim every name in result { has_reason(name, result, stops, skips, unpicked) }
 
   asked = stops.filter(
     stop => skips.has(stop.name) or skips.has(stop.picture.name) or unpicked.has(stop.name)
@@ -293,6 +329,7 @@ fn without(path: [Part], skipped: Set<Text>) -> List<Part> {
   claim is_pruned(result, path, skipped)
   claim lines_in(result) == lines_left_in(path, skipped)
   claim has_real_choices(result)
+  claim has_open_choices(result, parts_in(path), skipped)
   claim every part in path {
     if part is :pause(stop) and not skipped.has(stop.name) { result.has(part) }
   }
@@ -303,6 +340,7 @@ fn without(path: [Part], skipped: Set<Text>) -> List<Part> {
     invariant is_pruned(kept, path[..at], skipped)
     invariant lines_in(kept) == lines_left_in(path[..at], skipped)
     invariant has_real_choices(kept)
+    invariant has_open_choices(kept, parts_in(path), skipped)
 
     more: List<Part> = match part {
       :step(stop) | :pause(stop) => if skipped.has(stop.name) { [] } else { [part] }
@@ -326,6 +364,7 @@ fn choice_without(choice: Choice, skipped: Set<Text>) -> List<Part> {
 
   claim lines_in(result) == choice_lines_left(choice.options, skipped)
   claim has_real_choices(result)
+  claim has_open_choices(result, parts_of(:choice(choice)), skipped)
 
   Choice { line_number, is_essential, options } = choice
   var left = List<List<Part>>()
@@ -334,6 +373,7 @@ fn choice_without(choice: Choice, skipped: Set<Text>) -> List<Part> {
     invariant option_lines(left) == option_lines_left(options[..at], [:option], skipped)
     invariant left.flat_map(done => lines_in(done)) == option_lines_left(options[..at], [], skipped)
     invariant every done in left { not steps_in(done).is_empty() and has_real_choices(done) }
+    invariant every done in left { has_open_choices(done, parts_of(:choice(choice)), skipped) }
     invariant all_steps(left) == all_steps(options[..at]).filter(step => not skipped.has(step.name))
     invariant every stop in all_stops(left) {
       all_stops(options[..at]).has(stop) and not skipped.has(stop.name)

@@ -5,8 +5,8 @@ spec fn is_asked(stop: Stop, skips: [Text]) -> Bool {
   any name in skips { name == stop.name or name == stop.picture.name }
 }
 
-spec fn is_ruled_out(stop: Stop, skipped: Set<Text>, skips: [Text]) -> Bool {
-  is_asked(stop, skips) or stop.needs.any(need => skipped.has(need))
+spec fn is_ruled_out(stop: Stop, skipped: Set<Text>, skips: [Text], unpicked: Set<Text>) -> Bool {
+  is_asked(stop, skips) or unpicked.has(stop.name) or stop.needs.any(need => skipped.has(need))
 }
 
 spec fn has_stand_in(path: [Part]) -> Bool {
@@ -17,10 +17,10 @@ spec fn is_known(name: Text, path: [Part]) -> Bool {
   any stop in stops_in(path) { name == stop.name or name == stop.picture.name }
 }
 
-// Says whether `names` has each stop that was asked for, and each stop that needs one of `names`.
-spec fn is_closed(names: Set<Text>, stops: [Stop], skips: [Text]) -> Bool {
+// Says whether `names` has each stop that's asked for or unpicked, or that needs one of `names`.
+spec fn is_closed(names: Set<Text>, stops: [Stop], skips: [Text], unpicked: Set<Text>) -> Bool {
   every stop in stops {
-    if is_ruled_out(stop, names, skips) { names.has(stop.name) }
+    if is_ruled_out(stop, names, skips, unpicked) { names.has(stop.name) }
   }
 }
 
@@ -30,10 +30,15 @@ spec fn is_least_closed(
   untried: Set<Text>,
   stops: [Stop],
   skips: [Text],
+  unpicked: Set<Text>,
 ) -> Bool {
-  is_closed(names, stops, skips) and is_within(untried, names) and every other: Set<Text> {
-    if is_closed(other, stops, skips) and is_within(untried, other) { is_within(names, other) }
-  }
+  is_closed(names, stops, skips, unpicked)
+    and is_within(untried, names)
+    and every other: Set<Text> {
+      if is_closed(other, stops, skips, unpicked) and is_within(untried, other) {
+        is_within(names, other)
+      }
+    }
 }
 
 spec fn are_stand_ins(names: Set<Text>, stops: [Stop]) -> Bool {
@@ -61,22 +66,41 @@ spec fn follows_rules(
   untried: Set<Text>,
   stops: [Stop],
   skips: [Text],
+  unpicked: Set<Text>,
 ) -> Bool {
-  is_least_closed(skipped, untried, stops, skips)
+  is_least_closed(skipped, untried, stops, skips, unpicked)
     and are_stand_ins(untried, stops)
     and (not is_well_formed(stops) or takes_turns(untried, skipped, stops))
-    and every name in skipped { untried.has(name) or has_reason(name, skipped, stops, skips) }
+    and every name in skipped {
+      untried.has(name) or has_reason(name, skipped, stops, skips, unpicked)
+    }
 }
 
-spec fn has_reason(name: Text, skipped: Set<Text>, stops: [Stop], skips: [Text]) -> Bool {
-  any stop in stops { stop.name == name and is_ruled_out(stop, skipped, skips) }
+spec fn has_reason(
+  name: Text,
+  skipped: Set<Text>,
+  stops: [Stop],
+  skips: [Text],
+  unpicked: Set<Text>,
+) -> Bool {
+  any stop in stops {
+    stop.name == name and is_ruled_out(stop, skipped, skips, unpicked)
+  }
 }
 
 // Says whether skipping leaves `kept`, which fills `places`.
-spec fn is_left(kept: [Part], places: Set<Text>, path: [Part], skips: [Text]) -> Bool {
+spec fn is_left(
+  kept: [Part],
+  places: Set<Text>,
+  path: [Part],
+  skips: [Text],
+  picks: [Text],
+) -> Bool {
   (every place: Text { places.has(place) == places_in(kept).has(place) })
-    and any skipped: Set<Text>, untried: Set<Text> {
-      follows_rules(skipped, untried, stops_in(path), skips) and is_pruned(kept, path, skipped)
+    and any skipped: Set<Text>, untried: Set<Text>, unpicked: Set<Text> {
+      is_unpicked(unpicked, picks, path)
+        and follows_rules(skipped, untried, stops_in(path), skips, unpicked)
+        and is_pruned(kept, path, skipped)
     }
 }
 
@@ -109,6 +133,22 @@ spec fn has_real_choices(path: [Part]) -> Bool {
     if part is :choice(Choice { options, .. }) {
       options.size >= 2
         and every option in options { not steps_in(option).is_empty() and has_real_choices(option) }
+    }
+  }
+}
+
+// Says whether `part` is a choice, and two of its options have a step left.
+spec fn is_open(part: Part, skipped: Set<Text>) -> Bool {
+  part is :choice(choice) and choice.options.count(option => has_step_left(option, skipped)) >= 2
+}
+
+// Says whether each choice in `kept` has the line number of an open one in `written`.
+spec fn has_open_choices(kept: [Part], written: [Part], skipped: Set<Text>) -> Bool {
+  every offered in parts_in(kept) {
+    if offered is :choice(Choice { line_number, .. }) {
+      any part in written {
+        part is :choice(choice) and choice.line_number == line_number and is_open(part, skipped)
+      }
     }
   }
 }
@@ -212,8 +252,14 @@ proof fn places_stay_filled(
   }
 }
 
-proof fn one_for_each_place(stops: [Stop], skips: [Text], skipped: Set<Text>, untried: Set<Text>) {
-  require is_well_formed(stops), follows_rules(skipped, untried, stops, skips)
+proof fn one_for_each_place(
+  stops: [Stop],
+  skips: [Text],
+  unpicked: Set<Text>,
+  skipped: Set<Text>,
+  untried: Set<Text>,
+) {
+  require is_well_formed(stops), follows_rules(skipped, untried, stops, skips, unpicked)
   claim every one in stops {
     every other in stops {
       if one.place() == other.place() {
@@ -223,7 +269,7 @@ proof fn one_for_each_place(stops: [Stop], skips: [Text], skipped: Set<Text>, un
   }
 
   claim every stop in stops {
-    is_ruled_out(stop, skipped, skips) or is_place_taken(stop, stops, skipped)
+    is_ruled_out(stop, skipped, skips, unpicked) or is_place_taken(stop, stops, skipped)
   }
 }
 
@@ -239,6 +285,70 @@ proof fn no_part_lost(path: [Part], filled: Set<Text>) {
         every each in parts_in(option) { own_loss(each, filled).is_empty() }
       } by {
         no_part_lost(option, filled)
+      }
+    }
+  }
+}
+
+// A choice that's settled has steps left in its picked option alone.
+proof fn settled_is_shut(part: Part, pick: Text, path: [Part], skipped: Set<Text>) {
+  require parts_in(path).has(part)
+  require every stop in stops_in(path) {
+    if passes_over(pick, stop.name, path) { skipped.has(stop.name) }
+  }
+
+  claim not (settles(pick, part) and is_open(part, skipped))
+
+  if part is :choice(Choice { options, .. })
+      and options.find_where(option => holds(option, pick)) is some(picked) {
+    stops_are_within(path)
+    prove every at, option in options { at == picked or not has_step_left(option, skipped) } by {
+      steps_are_stops(option)
+      prove every stop in stops_in(option) { stops_of(part).has(stop) }
+      prove every stop in stops_in(option) {
+        at == picked or picking.separates(part, pick, stop.name)
+      }
+    }
+
+    prove options == options[..picked] + [options[picked]] + options[picked + 1..]
+    prove options[..picked].count(option => has_step_left(option, skipped)) == 0
+    prove options[picked + 1..].count(option => has_step_left(option, skipped)) == 0
+  }
+}
+
+proof fn steps_are_stops(path: [Part]) {
+  claim every step in steps_in(path) { stops_in(path).has(step) }
+
+  prove every part in path {
+    every step in steps_of(part) { stops_of(part).has(step) }
+  } by {
+    if part is :choice(choice) {
+      prove every option in choice.options {
+        every each in steps_in(option) { stops_in(option).has(each) }
+      } by {
+        steps_are_stops(option)
+      }
+    }
+  }
+}
+
+proof fn stops_are_within(path: [Part]) {
+  claim every part in parts_in(path) {
+    every stop in stops_of(part) { stops_in(path).has(stop) }
+  }
+
+  prove every part in path {
+    every inner in parts_of(part) {
+      every stop in stops_of(inner) { stops_of(part).has(stop) }
+    }
+  } by {
+    if part is :choice(choice) {
+      prove every option in choice.options {
+        every each in parts_in(option) {
+          every held in stops_of(each) { stops_in(option).has(held) }
+        }
+      } by {
+        stops_are_within(option)
       }
     }
   }
