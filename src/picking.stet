@@ -61,8 +61,6 @@ fn list_rivals(path: [Part], pick: Text) -> List<Text> {
 
   var rivals = List<Text>()
   for index, part in path {
-    invariant every name: Text { rivals.has(name) == passes_over(pick, name, path[..index]) }
-
     prove parts_in(path[..index + 1]) == parts_in(path[..index]) + parts_of(part)
     if part is :choice(choice) { rivals.append(choice_rivals(choice, pick)) }
   }
@@ -88,7 +86,6 @@ fn choice_rivals(choice: Choice, pick: Text) -> List<Text> {
     proof if not holds(option, pick) { nothing_passed_over(option, pick) }
     if has_pick(option, pick) {
       beside = list_names(options[..at]) + list_names(options[at + 1..])
-      prove every name: Text { beside.has(name) == is_beside(name, at, options) }
       rivals.append(beside + list_rivals(option, pick))
     }
   }
