@@ -8,12 +8,23 @@ Build it with `stet build`, and then:
 ```sh
 tmp/main draw examples/haircut.visit -o tmp/usual
 tmp/main draw examples/haircut.visit -o tmp/sam --title "Sam's haircut" --skip clippers --skip dryer
+tmp/main draw examples/haircut.visit -o tmp/kim --pick spray --pick scissors
 tmp/main pictures > tmp/pictures.svg
 ```
 
 `draw` saves page-1.svg, page-2.svg and so on, in place of any pages that it drew in that folder before, and says what it left out and why, and which stand-ins it drew. `--paper` is a3 (the default), a4, letter or tabloid, and `--across` is how many steps fit in a row (4). `pictures` shows the 32 built-in pictures with their names.
 
-It exits with 1 for a mistake in the visit or a lost essential, 2 for a wrong option or a file that can't be read, and 3 if the pages or the report can't be written.
+It exits with 1 for a mistake in the visit, a bad skip or pick, or a lost essential, 2 for a wrong option or a file that can't be read, and 3 if the pages or the report can't be written.
+
+### Picking an option beforehand
+If a family has already decided, `--pick NAME` names a step inside a choice, and the whole option that holds it is drawn as plain steps, with no "I choose" sign. The choice's other options are left off, with their stand-ins and breaks. Every choice around that step is settled, and any other choice in its option is still offered.
+
+`--pick` can be repeated, and used along with `--skip`. It ignores case and never matches a picture, so a card elsewhere isn't lost for sharing one. It's refused if NAME is unknown, a break, a stand-in or outside every choice, or if two picks are in different options of one choice.
+
+Skips, needs and essentials still apply:
+- A picked step that's skipped is left out, and the other options don't come back.
+- Whatever needs a step in an unpicked option is left out, even the picked step. In the example, `no-gel` needs `gel`, so `--pick no-gel` draws neither.
+- If an unpicked option has an essential step or choice, nothing is saved.
 
 ## Writing a visit
 ```text
@@ -51,16 +62,18 @@ Three things to watch for:
 - Right-to-left scripts, such as Arabic and Hebrew, aren't supported.
 
 ## What's proved, and what's tested
-Proved of skipping, for any visit that has been read:
-- Nothing is kept that's skipped, or that needs a step or a stand-in that isn't kept, directly or through others.
+Proved of skipping and picking, for any visit that has been read:
+- A choice that a pick settles is never offered, at any depth.
+- Nothing is kept that's skipped, that's in another option of a settled choice, or that needs a step or a stand-in that isn't kept, directly or through others.
 - Of a step and its stand-ins, the first that isn't ruled out in that way is kept, and no other. So its place is only empty if they all are.
 - Every other step is kept, in the order and the option that it was written in. So is every other break, unless its option has no step left.
 - A choice stays a choice while two of its options have a step left, and no option is ever offered without one.
 - Each essential step is kept, or one of its stand-ins is, and each essential choice keeps a step.
-- Skipping refuses a visit if a skip matches nothing, an essential would be lost or no step would be left, and not otherwise. It gives the first of those reasons, and the first essential that's lost.
-- `draw` skips both what the file says and what `--skip` says, lays out only what's left, and passes that layout on to be saved. It only exits with 0 if saving succeeded.
+- Skipping refuses a visit if a skip matches nothing, a pick is bad, an essential would be lost or no step would be left, and not otherwise. It gives the first of those reasons, and the first essential that's lost.
+- A pick is only bad if it names no step inside a choice, or is in a different option from an earlier pick. The check of the picks gives the first that's bad.
+- `draw` skips both what the file says and what `--skip` says, uses every `--pick`, lays out only what's left, and passes that layout on to be saved. It only exits with 0 if saving succeeded.
 
-These proofs know a step by its name. That no two share one, and that each stand-in belongs to the step above it, come from reading the file, which is only tested. It's proved that no file is accepted in which a stand-in, or a step that has one, depends on a stand-in.
+These proofs know a step by its name, and a choice by its line number. That no two share one, and that each stand-in belongs to the step above it, come from reading the file, which is only tested. It's proved that no file is accepted in which a stand-in, or a step that has one, depends on a stand-in.
 
 Proved of the layout, which says where each card, sign and road goes:
 - Each step and break that's kept has one card, and there are no other cards.
@@ -74,7 +87,7 @@ The layout's proofs take a road as a thin line with sharp corners, and stop befo
 
 Only tested:
 - Reading the file and the options, and which mistakes in them are refused, with which line.
-- The report, which is compared with a model's on made-up visits.
+- The report and the wording of errors, which are compared with a model's on made-up visits.
 - That the SVG keeps the rules above, with roads at their full width and their corners rounded. The tests make up visits, follow the path in their SVG, and compare it with a model of the spec. That also shows that there's no stray road, and no junction where there shouldn't be one. Roads that share a fork or a join are only tested as thin lines, and in a large choice they do run together for some way.
 - That every card shows its own picture. The tests know a picture by src/golden/pictures.svg, which was checked by eye.
 - That a card has all of its words, inside it and clear of its picture and its check box, and that the whole title is on the page.
