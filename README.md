@@ -87,7 +87,7 @@ The layout's proofs take a road as a thin line with sharp corners, and stop befo
 
 Only tested:
 - Reading the file and the options, and which mistakes in them are refused, with which line.
-- The report and the wording of errors, which are compared with a model's on made-up visits.
+- The report, and the wording of errors for bad picks and lost essentials, which are compared with a model's on made-up visits.
 - That the SVG keeps the rules above, with roads at their full width and their corners rounded. The tests make up visits, follow the path in their SVG, and compare it with a model of the spec. That also shows that there's no stray road, and no junction where there shouldn't be one. Roads that share a fork or a join are only tested as thin lines, and in a large choice they do run together for some way.
 - That every card shows its own picture. The tests know a picture by src/golden/pictures.svg, which was checked by eye.
 - That a card has all of its words, inside it and clear of its picture and its check box, and that the whole title is on the page.
