@@ -62,18 +62,19 @@ Three things to watch for:
 - Right-to-left scripts, such as Arabic and Hebrew, aren't supported.
 
 ## What's proved, and what's tested
-Proved of skipping and picking, for any visit that has been read:
+Proved of skipping and picking, once the visit has been read:
 - A choice that a pick settles is never offered, at any depth.
-- Nothing is kept that's skipped, that's in another option of a settled choice, or that needs a step or a stand-in that isn't kept, directly or through others.
-- Of a step and its stand-ins, the first that isn't ruled out in that way is kept, and no other. So its place is only empty if they all are.
-- Every other step is kept, in the order and the option that it was written in. So is every other break, unless its option has no step left.
-- A choice stays a choice while two of its options have a step left, and no option is ever offered without one.
-- Each essential step is kept, or one of its stand-ins is, and each essential choice keeps a step.
-- Skipping refuses a visit if a skip matches nothing, a pick is bad, an essential would be lost or no step would be left, and not otherwise. It gives the first of those reasons, and the first essential that's lost.
-- A pick is only bad if it names no step inside a choice, or is in a different option from an earlier pick. The check of the picks gives the first that's bad.
-- `draw` skips both what the file says and what `--skip` says, uses every `--pick`, lays out only what's left, and passes that layout on to be saved. It only exits with 0 if saving succeeded.
+- Nothing that's ruled out is kept. A card is ruled out if it's skipped, if it's in another option of a settled choice, or if it needs a step or a stand-in that isn't kept.
+- Of a step and its stand-ins, the first that isn't ruled out is kept, and no other. So its place is only empty if they're all ruled out.
+- A break that isn't ruled out is kept, unless its option has no step left.
+- What's kept stays in the order and the option that it was written in.
+- A choice stays a choice while two of its options have a step left. An option with no step left is never offered.
+- Each essential step is kept, or one of its stand-ins is. Each essential choice keeps a step, though that may be any of its steps, such as the ear defenders without the cut.
+- A visit is refused for these reasons and no others, and the first that applies is given: a skip matches nothing, a pick is bad, an essential would be lost, or no step would be left. Of several lost essentials, the first is given.
+- A pick is bad just when it names no step inside a choice, or when it and an earlier pick are in different options of one choice. The check of the picks finds the first bad one.
+- `draw` uses the file's skips, every `--skip` and every `--pick`. It lays out only what's left, passes that layout on to be saved, and only exits with 0 if saving succeeded.
 
-These proofs know a step by its name, and a choice by its line number. That no two share one, and that each stand-in belongs to the step above it, come from reading the file, which is only tested. It's proved that no file is accepted in which a stand-in, or a step that has one, depends on a stand-in.
+These rules rely on some things that are only tested: that every step, need and skip in the file is read, that names match whatever their case, that no two cards share a name and no two choices a line number, and that each stand-in belongs to the step above it. It's proved that a file is refused if a stand-in, or a step that has one, depends on a stand-in.
 
 Proved of the layout, which says where each card, sign and road goes:
 - Each step and break that's kept has one card, and there are no other cards.
@@ -83,7 +84,7 @@ Proved of the layout, which says where each card, sign and road goes:
 - Roads never cross. Two only touch at a point where both of them end, as at a fork.
 - No road runs over a card, and no card covers another.
 
-The layout's proofs take a road as a thin line with sharp corners, and stop before the SVG is written. They're about runs that finish, so it's only tested that no visit crashes the program.
+The layout's proofs take a road as a thin line with sharp corners, and stop before the SVG is written. None of the proofs, for skipping, picking or layout, rules out a crash. That's only tested.
 
 Only tested:
 - Reading the file and the options, and which mistakes in them are refused, with which line.
