@@ -1,9 +1,5 @@
 # Notes
 
-## Open questions about the spec
-- May a family pick its way past an essential step or choice that's in another option? For now it can't: rule 8 holds, and the visit is refused as for any lost essential.
-- Should a step in the picked option be drawn if it needs a step in another option? For now it isn't: rule 1 holds. So with the example, `--pick no-gel` draws neither gel card, since `no-gel` needs `gel`.
-
 ## Rules that must always hold
 1. My child never sees anything that we skipped, or anything that needs what isn't drawn, stand-ins included.
 2. Every other step is there, unless it's in an option that wasn't picked. It's there once, in the order that it will happen. A stand-in is only there if it's the first that can take its step's place.
