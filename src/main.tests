@@ -366,6 +366,47 @@ test "after a bad pick, there's no report and the folder is as it was" with scen
   })
 }
 
+// The file gets this error whatever is skipped or picked, and an earlier run's page is left alone.
+fn expect_refused(file: Str, message: Str) {
+  write_file("earlier", salon)
+  expect run_command("draw earlier -o out").exit_code == 0
+  earlier = page(1)
+
+  write_file("in", file)
+  for options in ["", " --skip wash", " --skip brush", " --pick scissors"] {
+    expect run_command("draw in -o out{options}") == refused(message)
+    expect page(1) == earlier
+  }
+}
+
+fn words_saved() -> List<Text> { seen.cards(saved_pages()).map(card => card.words) }
+
+test "a need or an essential after the colon is refused" with scenarios {
+  towel = "step wash: Warm water\nstep towel: A towel pats it dry, needs wash\n"
+  cut = """
+    step chair: I sit down
+    step comb: My hair is combed
+    step scissors: Snip, snip, Essential, needs comb # the cut
+    """
+  scenarios.run(main, autostart: false, () => {
+    expect_refused(towel, `line 2: "needs" goes before the colon`)
+    expect_refused(cut, `line 3: "essential" goes before the colon`)
+  })
+}
+
+test "words that only resemble a detail are drawn" with scenarios {
+  file = """
+    step wash: My hair is wet, needs drying
+    step gel: Lavender, essential oil
+    step mirror: Look, picture time
+    """
+  scenarios.run(main, autostart: false, files: [("in", file)], () => {
+    expect run_command("draw in -o out") == CommandResult { stdout: "Saved 1 page.\n" }
+    expect words_saved()
+      == ["My hair is wet, needs drying", "Lavender, essential oil", "Look, picture time"]
+  })
+}
+
 test "the help shows --pick" with scenarios {
   scenarios.run(main, autostart: false, () => {
     expect run_command("draw --help").stdout.contains("--pick NAME")
