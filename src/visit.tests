@@ -202,6 +202,71 @@ test "only a step or a choice can be essential" {
   expect_mistake("choice\nstep toy: a\nor essential", 3, :unexpected_words("or"))
 }
 
+fn one_of(edit rng: random.Rng, texts: [Text]) -> Text { texts[rng.below(texts.size)] }
+
+fn in_any_case(edit rng: random.Rng, text: Str) -> Text {
+  text.char_list().map(c => one_of(edit rng, ["{c}", "{unicode.upper_char(c)}"])).join("")
+}
+
+// Returns something to follow a comma in a card's words, and its keyword if it's really a detail.
+fn make_phrase(edit rng: random.Rng, named: made_up.Stop, step: Str) -> (Text, Text?) {
+  picture = Picture.all[rng.below(Picture.all.size)].name
+  need: Text? = if named.kind is :pause { none } else { "needs" }
+  phrases: List<(Text, Text?)> = [
+    ("essential", "essential"),
+    ("picture {picture}", "picture"),
+    ("needs {named.name}", need),
+    ("needs {step}  {named.name}", need),
+    ("", none),
+    ("essential oil", none),
+    ("not essential", none),
+    ("essential.", none),
+    ("picture", none),
+    ("picture {step}", none),
+    ("picture {picture} {picture}", none),
+    ("needs", none),
+    ("needs {picture}", none),
+    ("needs {step} soon", none),
+    ("it needs {step}", none),
+  ]
+
+  phrases[rng.below(phrases.size)]
+}
+
+test "the first detail in any card's words is refused, and other words are kept" (seed: u32) {
+  var rng = random.new(seed)
+  made = MadeUp(edit rng)
+  var lines = split_lines(made.file()), stops = list_stops(parse(made.file()).path)
+  names = stops.map(each => each.name)
+  steps = names.filter(name => made.stop_named(name).kind is not :pause)
+
+  var errors = List<Text>()
+  for edit each in stops {
+    while rng.below(names.size + 3) < 3 {
+      named = made.stop_named(one_of(edit rng, names))
+      step = one_of(edit rng, steps)
+      (phrase, keyword) = make_phrase(edit rng, named, step)
+      added = one_of(edit rng, [",", ", ", " ,\u{a0}"]) + in_any_case(edit rng, phrase)
+      lines[each.line_number - 1] += added
+      each.words += added
+      if keyword is some(word) {
+        errors.push("line {each.line_number}: \"{word}\" goes before the colon")
+      }
+    }
+
+    each.words = unicode.words(each.words).join(" ")
+  }
+
+  file = lines.join("\n")
+  expect error_for(file) == errors.first()
+  if errors.is_empty() { expect list_stops(parse(file).path) == stops }
+}
+
+fn error_for(file: Str) -> Text? {
+  _ = parse(file) catch mistake { return "{mistake}" }
+  none
+}
+
 test "a damaged file is read or refused, and never crashes" (at: u16, length: u8, put: Text) {
   start = Int(at) % example.size
   damaged = "{example[..start]}{put}{example[min(start + Int(length) % 12, example.size)..]}"
