@@ -20,6 +20,7 @@
 - A bad pick is reported ahead of a lost essential, and of there being no steps.
 - A stand-in doesn't take on its step's needs. It may need that step, but then it can never be drawn.
 - A `title` or a `skip` line between a step and an `instead` is a mistake, like any other line that isn't blank or a comment.
+- A detail after the colon is only reported once the file has no other mistake, apart from the next one here. Of several, it's the leftmost on the earliest line.
 - A stand-in, or a step that has one, that needs a stand-in is only reported once the file has no other mistake.
 - Staff can't word a choice's question, which could name a skipped option. The sign always says "I choose", and the signs and page numbers are always in English.
 - A visit with no step left is refused. After any refusal, the folder is as it was.

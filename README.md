@@ -56,7 +56,15 @@ skip wash
 - **instead** is written like a step, and stands in for the step above it. If that step is left out, for any reason, the first of its stand-ins that isn't skipped, and needs nothing that's left out, is drawn in its place. Whatever needs the step itself is still left out. In all else a stand-in is a step: it can be skipped, and what needs it is left out unless it's drawn. But a stand-in, or a step that has one, can't need any stand-in, even through other steps.
 - **essential** goes after a comma on a step, or after `choice`. An essential step or one of its stand-ins has to be drawn, even inside an option, and an essential choice has to have a step left. Otherwise nothing is saved, and the error gives the line. A break or a stand-in can't be essential.
 
-Three things to watch for:
+### Slips that are caught
+**A detail after the colon** is refused, as in `line 2: "needs" goes before the colon`. That's when a card's words have a comma, and then just one of these up to the next comma or the end, in any case:
+- `essential`
+- `picture` and one built-in picture's name
+- `needs` and one or more names, all of steps or stand-ins anywhere in the visit
+
+So "My hair is wet, needs drying" is drawn, unless a step is named `drying`. The check can't catch a detail that has no comma before it, a misspelled name or anything extra, as in "Dry needs wash", "Dry, needs wsh" or "Snip, essential!". Those are printed on the card, and aren't obeyed.
+
+### Three things to watch for
 - Put a step that belongs to just one option inside that option. A step may need a later step, or one in a choice, but if the towel comes after the choice of wash or spray, a child who picks the spray is led to it too.
 - A card's words aren't searched for skipped things, so "No clippers today" is drawn for a child who skips the clippers.
 - Right-to-left scripts, such as Arabic and Hebrew, aren't supported.

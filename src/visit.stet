@@ -109,6 +109,7 @@ pub type Problem =
   | bad_name(Text)
   | repeated_name(Text)
   | bad_detail(Text)
+  | detail_in_words(Text)
   | unknown_picture(Text)
   | unknown_step(Text)
   | stray_stand_in
@@ -133,6 +134,7 @@ pub Mistake is Shown {
       :bad_name(name) => "a name is one word of letters, digits, - and _, and not \"{name}\""
       :repeated_name(name) => "the name \"{name}\" is already taken"
       :bad_detail(detail) => "expected one \"picture NAME\", \"needs NAME...\" or \"essential\" after the comma, and not \"{detail}\""
+      :detail_in_words(keyword) => "\"{keyword}\" goes before the colon"
       :unknown_picture(name) => "no picture is called \"{name}\", so pick one with \", picture NAME\" (the pictures command shows them all)"
       :unknown_step(name) => "this needs \"{name}\", but no step has that name"
       :stray_stand_in => "\"instead\" goes straight after a step, or after another \"instead\""
@@ -313,8 +315,33 @@ fn Reader.finish(take self) -> Visit {
     fail Mistake { line_number: need.line_number, problem: :unknown_step(need.name) }
   }
 
-  check_stand_ins(list_stops(@path))
+  stops = list_stops(@path)
+  for stop in stops {
+    if find_detail(stop.words, @step_names) is some(keyword) {
+      fail Mistake { line_number: stop.line_number, problem: :detail_in_words(keyword) }
+    }
+  }
+
+  check_stand_ins(stops)
   Visit { title: @title else default_title, path: @path, skips: @skips }
+}
+
+// Returns the keyword of the first detail that's in a card's words, where it wouldn't be obeyed.
+fn find_detail(words: Str, step_names: Set<Text>) -> Text? {
+  after_comma = try words.cut(',').1
+  for phrase in after_comma.split(',') {
+    keys = unicode.words(phrase).map(word => name_key(word))
+    is_detail = match keys {
+      ["essential"] => true
+      ["picture", name] => Picture.from_name(name) is not none
+      ["needs", _, ..] => keys[1..].all(name => step_names.has(name))
+      else => false
+    }
+
+    if is_detail { return keys[0] }
+  }
+
+  none
 }
 
 // What fills a place mustn't hang on which stand-ins are drawn. Otherwise a step could need its own
