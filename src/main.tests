@@ -380,6 +380,7 @@ fn expect_refused(file: Str, message: Str) {
 }
 
 fn words_saved() -> List<Text> { seen.cards(saved_pages()).map(card => card.words) }
+fn title_saved() -> List<Text> { Seen(page(1)).title.map(label => label.text) }
 
 test "a need or an essential after the colon is refused" with scenarios {
   towel = "step wash: Warm water\nstep towel: A towel pats it dry, needs wash\n"
@@ -404,6 +405,44 @@ test "words that only resemble a detail are drawn" with scenarios {
     expect run_command("draw in -o out") == CommandResult { stdout: "Saved 1 page.\n" }
     expect words_saved()
       == ["My hair is wet, needs drying", "Lavender, essential oil", "Look, picture time"]
+  })
+}
+
+test "staff's notes stay off the pages" with scenarios {
+  file = """
+    title Sam's haircut # check the spelling
+    step wash: Warm water # ask mum about clippers
+    break toy: I can cuddle my toy #maybe, needs wash
+    choice essential # the cut
+      step scissors: Scissors go snip
+    or # louder
+      step clippers: Clippers buzz
+    end #
+    step comb: A #2 guard # not a #1
+    skip clippers # too loud
+    """
+  scenarios.run(main, autostart: false, files: [("in", file)], () => {
+    expect run_command("draw in -o out")
+      == CommandResult { stdout: "Left out clippers, which is skipped.\nSaved 1 page.\n" }
+    expect title_saved() == ["Sam's haircut"]
+    expect words_saved() == ["Warm water", "I can cuddle my toy", "Scissors go snip", "A #2 guard"]
+    expect choices_saved() == 0 and not page(1).contains("clippers")
+  })
+}
+
+test "a note is no substitute for a card's words" with scenarios {
+  scenarios.run(main, autostart: false, () => {
+    expect_refused(
+      "step chair: I sit down\nstep wash: # still to be worded\n",
+      `line 2: some words are missing, as in "step cape: I put on the cape"`,
+    )
+  })
+}
+
+test "--title has no notes" with scenarios {
+  scenarios.run(main, autostart: false, files: [("in", salon)], () => {
+    expect run_command("draw in -o out --title 'Sam # is #brave'").exit_code == 0
+    expect title_saved() == ["Sam # is #brave"]
   })
 }
 
