@@ -267,6 +267,35 @@ fn error_for(file: Str) -> Text? {
   none
 }
 
+const notes: List<Text> = [
+  "#", "# too loud", "#maybe, needs n0", "## a #2, essential", "# step n0: Ask mum", "#n1", "#é",
+]
+
+test "a note at the end of any line changes nothing" (seed: u32, anything: Text) {
+  var rng = random.new(seed), plain = "", noted = ""
+  any_note = "# " + unicode.words(anything).join(" ")
+  for written in MadeUp(edit rng).file().lines() {
+    for line in ["{written}", one_of(edit rng, ["", "# Gently", "#1", "# Step down a little"])] {
+      space = one_of(edit rng, [" ", "\t", "  ", "\u{a0}"])
+      plain.add("{line}\n")
+      noted.add("{line}{space}{one_of(edit rng, notes + [any_note])}\n")
+    }
+  }
+
+  expect parse(noted) == parse(plain)
+}
+
+test "a # is kept before a digit from 0 to 9, or inside a word, and nowhere else" {
+  for code in 0x21..0x700 {
+    c = Char.of(u32(code)) else panic("these are all characters")
+    if c.is_space() or c == '#' { continue }
+
+    kept = if "0123456789".contains("{c}") { "A {c}# #{c} guard" } else { "A {c}#" }
+    read = parse("title A {c}# #{c} guard\nstep comb: A {c}# #{c} guard")
+    expect read.title == kept and read.path == [:step(stop(2, "comb", :comb, kept))]
+  }
+}
+
 test "a damaged file is read or refused, and never crashes" (at: u16, length: u8, put: Text) {
   start = Int(at) % example.size
   damaged = "{example[..start]}{put}{example[min(start + Int(length) % 12, example.size)..]}"
