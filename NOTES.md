@@ -10,6 +10,7 @@
 7. My child sees a step or one stand-in for it, never both and never two, and its place is empty only if every one of them is ruled out.
 8. Pages are never saved with something essential missing.
 9. A choice that we've settled is never offered to my child, and nothing from its other options is on the pages.
+10. A note at the end of a line never changes the pages or the report.
 
 ## Other rules that a user would notice
 - An option that has no step left is dropped, along with its breaks. A choice with one option left is drawn as plain steps, and one with none disappears.

@@ -46,7 +46,7 @@ instead pat, picture towel: A soft towel dries my hair
 instead air, picture wait: My hair dries by itself
 step home: We go home
 
-skip wash
+skip wash  # This is a note, which the child never sees.
 ```
 
 - A **step** or a **break** has a one-word name, and after the colon, the words that the child sees. It shows the picture that has its name, unless `picture` picks another. A break with neither shows `pause`.
@@ -55,6 +55,11 @@ skip wash
 - **skip**, like `--skip`, names steps, breaks or pictures to leave out. A name that matches nothing is refused, in case it's misspelled.
 - **instead** is written like a step, and stands in for the step above it. If that step is left out, for any reason, the first of its stand-ins that isn't skipped, and needs nothing that's left out, is drawn in its place. Whatever needs the step itself is still left out. In all else a stand-in is a step: it can be skipped, and what needs it is left out unless it's drawn. But a stand-in, or a step that has one, can't need any stand-in, even through other steps.
 - **essential** goes after a comma on a step, or after `choice`. An essential step or one of its stand-ins has to be drawn, even inside an option, and an essential choice has to have a step left. Otherwise nothing is saved, and the error gives the line. A break or a stand-in can't be essential.
+
+### Notes for staff
+On any line, a word that begins with `#` starts a note, and the line is read as if it ended there. A `#` that's straight before a digit from 0 to 9, or inside a word, doesn't, so "A #2 guard" and "C#" stay whole. A line that begins with `#` is always a comment, and `--title` has no notes.
+
+So put a space on each side of the `#`. The rule can't catch "Warm water #2nd visit" or "Warm water# ask mum", which are printed whole. Nor can it tell a note from words for the child, so "I am #brave" is drawn as "I am".
 
 ### Slips that are caught
 **A detail after the colon** is refused, as in `line 2: "needs" goes before the colon`. That's when a card's words have a comma, and then just one of these up to the next comma or the end, in any case:

@@ -104,7 +104,8 @@ test "every card and title has all of its words, where they can be read" (
 test "a line that's all one letter stays inside its card" {
   for letter in arial.letters() {
     if letter == ' ' { continue }
-    words = "{letter}".repeat(30)
+    start = if letter == '#' { "C" } else { "" }  // Otherwise it would be a note.
+    words = start + "{letter}".repeat(30)
     for shown in seen.cards(draw("step comb: {words}\nbreak toy: {words}", :a3, 4)) {
       measures.expect_words(shown.labels, words, shown.right - shown.left - card_margins)
       measures.expect_legible(shown)

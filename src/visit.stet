@@ -182,6 +182,15 @@ fn is_line_break(c: Char) -> Bool {
   c is '\n' | '\r' | '\u{b}' | '\u{c}' | '\u{85}' | '\u{2028}' | '\u{2029}'
 }
 
+fn words_before_note(line: Str) -> List<Str> {
+  var words = unicode.words(line)
+  if words.find_where(word => starts_note(word)) is some(at) { words.truncate(at) }
+  words
+}
+
+// A number, as in "a #2 guard", doesn't.
+fn starts_note(word: Str) -> Bool { word.starts_with("#") and word.get(1) is not some('0'..='9') }
+
 // Names are compared, and kept, in this form.
 pub fn name_key(name: Str) -> Text { unicode.name_key(name) }
 
@@ -205,7 +214,7 @@ type Reader {
 }
 
 fn Reader.read_line(edit self, line_number: Int, line: Str) {
-  words = unicode.words(line)
+  words = words_before_note(line)
   [first, ..] = words else return
   if first.starts_with("#") { return }
 
