@@ -446,6 +446,35 @@ test "--title has no notes" with scenarios {
   })
 }
 
+test "a stand-in for a commented-out step is refused" with scenarios {
+  file = """
+    step brush: A soft brush tidies my neck
+    #step dryer, essential: The dryer blows warm air
+    instead pat, picture towel: A soft towel dries my hair
+    step home: We go home
+    """
+  scenarios.run(main, autostart: false, () => {
+    expect_refused(file, `line 3: the step above this "instead" is commented out`)
+  })
+}
+
+test "other comments may come between a step and its stand-in" with scenarios {
+  file = """
+    # step brush: A soft brush tidies my neck
+    step dryer: The dryer blows warm air
+    # Step down to a gentler way.
+    # instead pat, picture towel: A soft towel dries my hair
+    instead air, picture wait: My hair dries by itself
+    """
+  scenarios.run(main, autostart: false, files: [("in", file)], () => {
+    expect run_command("draw in -o out --skip dryer") == CommandResult {
+      stdout: "Left out dryer, which is skipped.\nDrew air in place of dryer.\nSaved 1 page.\n",
+    }
+
+    expect words_saved() == ["My hair dries by itself"]
+  })
+}
+
 test "the help shows --pick" with scenarios {
   scenarios.run(main, autostart: false, () => {
     expect run_command("draw --help").stdout.contains("--pick NAME")
