@@ -296,6 +296,64 @@ test "a # is kept before a digit from 0 to 9, or inside a word, and nowhere else
   }
 }
 
+test "commenting out a step or a stand-in never gives a stand-in to another step" {
+  sign = each("#", "# ", "  ##\t", "# # ")
+  lines: List<Text> = [
+    "step brush: a",
+    "instead comb: b",
+    "STEP dryer, essential: c # loud",
+    "instead towel: d",
+    "instead wait: e",
+    "step gel: A #2 pot",
+    "Step cape : f",
+    "instead smile: g",
+  ]
+
+  whole = list_stops(parse(lines.join("\n")).path)
+
+  // Each bit says whether a line is commented out, and the first never is.
+  for bits in 0..1 << lines.size by 2 {
+    var file = "", kept = List<Stop>()
+    for at, line in lines {
+      is_kept = (bits >> at) & 1 == 0
+      file.add(if is_kept { "{line}\n" } else { "{sign}{line}\n" })
+      if is_kept { kept.push(whole[at]) }
+    }
+
+    if kept.first_where(one => kept.all(step => step.name != one.place())) is some(orphan) {
+      expect error_for(file) == commented_out_error(orphan.line_number)
+    } else {
+      expect list_stops(parse(file).path) == kept
+    }
+  }
+}
+
+fn commented_out_error(line_number: Int) -> Text {
+  "line {line_number}: the step above this \"instead\" is commented out"
+}
+
+test "a comment is only a step if it begins with that word, and has a colon before any note" {
+  other = each(
+    "",
+    "#",
+    "# step dryer",
+    "# Steps: two",
+    "# Step: gently",
+    "# Next step: dry",
+    "#1 step a: b",
+    "# Step down # Mum says: slowly",
+  )
+  expect parse("step cape: a\n{other}\ninstead towel: b").path.size == 2
+  expect error_for("step cape: a\n# Step 2: dry\n{other}\ninstead towel: b")
+    == commented_out_error(4)
+}
+
+test "a commented-out step is reported after a break too, but not if no step is above it" {
+  expect error_for("step cape: a\nbreak toy: b\n#step dryer: c\ninstead towel: d")
+    == commented_out_error(4)
+  expect_mistake("#step dryer: c\ninstead towel: d", 2, :stray_stand_in)
+}
+
 test "a damaged file is read or refused, and never crashes" (at: u16, length: u8, put: Text) {
   start = Int(at) % example.size
   damaged = "{example[..start]}{put}{example[min(start + Int(length) % 12, example.size)..]}"
