@@ -1,5 +1,8 @@
 # Notes
 
+## Open questions about the spec
+- Is `# Step down # Mum says: slowly` a commented-out step? For now it isn't, since its only colon is in a note: rule 10 holds.
+
 ## Rules that must always hold
 1. My child never sees anything that we skipped, or anything that needs what isn't drawn, stand-ins included.
 2. Every other step is there, unless it's in an option that wasn't picked. It's there once, in the order that it will happen. A stand-in is only there if it's the first that can take its step's place.
@@ -21,6 +24,7 @@
 - A bad pick is reported ahead of a lost essential, and of there being no steps.
 - A stand-in doesn't take on its step's needs. It may need that step, but then it can never be drawn.
 - A `title` or a `skip` line between a step and an `instead` is a mistake, like any other line that isn't blank or a comment.
+- An `instead` with no step anywhere above it gets the usual error for a stray one, even after a commented-out step.
 - A detail after the colon is only reported once the file has no other mistake, apart from the next one here. Of several, it's the leftmost on the earliest line.
 - A stand-in, or a step that has one, that needs a stand-in is only reported once the file has no other mistake.
 - Staff can't word a choice's question, which could name a skipped option. The sign always says "I choose", and the signs and page numbers are always in English.

@@ -113,6 +113,7 @@ pub type Problem =
   | unknown_picture(Text)
   | unknown_step(Text)
   | stray_stand_in
+  | step_commented_out
   | needs_stand_in
   | misplaced_essential
   | outside_choice(Text)
@@ -138,6 +139,7 @@ pub Mistake is Shown {
       :unknown_picture(name) => "no picture is called \"{name}\", so pick one with \", picture NAME\" (the pictures command shows them all)"
       :unknown_step(name) => "this needs \"{name}\", but no step has that name"
       :stray_stand_in => "\"instead\" goes straight after a step, or after another \"instead\""
+      :step_commented_out => "the step above this \"instead\" is commented out"
       :needs_stand_in =>
         "a stand-in, or a step that has one, can't need a stand-in, even through other steps"
       :misplaced_essential => "a step or a choice can be essential, but not a break or a stand-in"
@@ -191,6 +193,11 @@ fn words_before_note(line: Str) -> List<Str> {
 // A number, as in "a #2 guard", doesn't.
 fn starts_note(word: Str) -> Bool { word.starts_with("#") and word.get(1) is not some('0'..='9') }
 
+fn is_commented_step(comment: Str) -> Bool {
+  words = words_before_note(unicode.trim_where(comment, c => c == '#' or c.is_space()))
+  words.first()?.lower_ascii() == "step" and words.any(word => word.has(':'))
+}
+
 // Names are compared, and kept, in this form.
 pub fn name_key(name: Str) -> Text { unicode.name_key(name) }
 
@@ -211,16 +218,22 @@ type Reader {
   open: List<OpenChoice> = [],
   // An "instead" on the next line would stand in for this step.
   step_above: Text? = none,
+  // But if this is set, it was written for a step that has since been commented out.
+  follows_commented_step: Bool = false,
 }
 
 fn Reader.read_line(edit self, line_number: Int, line: Str) {
+  if unicode.trim(line).starts_with("#") {
+    if is_commented_step(line) { @follows_commented_step = true }
+    return
+  }
+
   words = words_before_note(line)
   [first, ..] = words else return
-  if first.starts_with("#") { return }
-
   keyword = first.lower_ascii()
   rest = words[1..].join(" ")
   step_above = @step_above.take()
+  follows_commented_step = replace(edit @follows_commented_step, false)
   match keyword {
     "choice" if name_key(rest) == "essential" => @begin_choice(line_number, is_essential: true)
     "choice" | "or" | "end" if not rest.is_empty() => fail Problem.unexpected_words(keyword)
@@ -229,6 +242,8 @@ fn Reader.read_line(edit self, line_number: Int, line: Str) {
     "title" => @title = rest
     "skip" => @skips.append(unicode.words(rest.replace(",", " ")).map(name => name_key(name)))
     "step" => @read_step(line_number, rest, replaces: none)
+    "instead" if follows_commented_step and not @step_names.is_empty() =>
+      fail Problem.step_commented_out
     "instead" if step_above is none => fail Problem.stray_stand_in
     "instead" => @read_step(line_number, rest, replaces: step_above)
     "break" => {

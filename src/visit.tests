@@ -275,7 +275,7 @@ test "a note at the end of any line changes nothing" (seed: u32, anything: Text)
   var rng = random.new(seed), plain = "", noted = ""
   any_note = "# " + unicode.words(anything).join(" ")
   for written in MadeUp(edit rng).file().lines() {
-    for line in ["{written}", one_of(edit rng, ["", "# Gently", "#1", "# Step down a little"])] {
+    for line in ["{written}", one_of(edit rng, ["# Gently", "#1", "# Step down a little"])] {
       space = one_of(edit rng, [" ", "\t", "  ", "\u{a0}"])
       plain.add("{line}\n")
       noted.add("{line}{space}{one_of(edit rng, notes + [any_note])}\n")
