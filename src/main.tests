@@ -475,6 +475,28 @@ test "other comments may come between a step and its stand-in" with scenarios {
   })
 }
 
+fn lines_saved() -> List<Text> {
+  seen.cards(saved_pages()).map(card => card.labels.map(label => label.text).join(" / "))
+}
+
+const hyphenated = """
+  step headphones: I wear noise-cancelling headphones
+  step door: A sensory-friendly salon
+  """
+
+test "a long word is broken after its hyphen" with scenarios {
+  scenarios.run(main, autostart: false, files: [("in", hyphenated)], () => {
+    expect run_command("draw in -o out") == CommandResult { stdout: "Saved 1 page.\n" }
+    expect lines_saved()
+      == ["I wear noise- / cancelling / headphones", "A sensory- / friendly salon"]
+
+    expect run_command("draw in -o out --across 1 --title 'A very-sensory-friendly cut'").exit_code
+      == 0
+    expect title_saved() == ["A very-sensory-", "friendly cut"]
+    expect page(1).contains("<title>A very-sensory-friendly cut</title>")
+  })
+}
+
 test "the help shows --pick" with scenarios {
   scenarios.run(main, autostart: false, () => {
     expect run_command("draw --help").stdout.contains("--pick NAME")
