@@ -87,6 +87,19 @@ test "a word that's too wide is broken, but never inside a letter" {
   expect wrap("髪を切ります", 20, 80) == ["髪を切", "ります"]
 }
 
+test "at any width, a word is broken no more than it has to be" {
+  parts =
+    each(["noise", "cancelling"], ["Mmmm", "Wwww"], ["", "wide"], ["wide", ""], ["a", "Mmmmmmm"])
+  word = [parts[0], parts[1], parts[0]].join(each("-", "\u{2010}", "\u{2011}"))
+  for width in 20..300 {
+    lines = wrap("I {word} a", 20, width)
+    expect lines.all(line => "I {word} a".contains(line))
+    for whole in [word, parts[0], parts[1]] {
+      if wrap(whole, 20, width).size == 1 { expect lines.any(line => line.contains(whole)) }
+    }
+  }
+}
+
 test "no letter is lost" (text: Text) {
   expect wrap(text, 20, 60).join("").replace(" ", "") == unicode.words(text).join("")
 }

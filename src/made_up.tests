@@ -38,8 +38,32 @@ pub type MadeUp {
 const pictures: List<Text> = ["comb", "wash", "cape", "toy", "gel", "book", "ball", "dryer", "pay"]
 
 const vocabulary: List<Text> = [
-  "I", "and", "then", "Sam's", "snip,", "snip:", "#1", "<b>", "&amp;", "\"Mum\"", "hairdresser",
-  "WOW!", "Mmmmmmmmmmmmmmmmmm", "Haarschneidemaschine", "sœur", "café", "шампунь",
+  "I",
+  "and",
+  "then",
+  "Sam's",
+  "snip,",
+  "snip:",
+  "#1",
+  "<b>",
+  "&amp;",
+  "\"Mum\"",
+  "hairdresser",
+  "WOW!",
+  "Mmmmmmmmmmmmmmmmmm",
+  "Haarschneidemaschine",
+  "sœur",
+  "café",
+  "шампунь",
+  "noise-cancelling",
+  "T-shirt",
+  "-",
+  "pre-",
+  "jack-in-the-box-and-a-yo-yo",
+  "a-Haarschneidemaschine-b",
+  "sensory\u{2010}friendly",
+  "sensory\u{2011}friendly",
+  "HAIRDRESSER-approved",
 ]
 
 // Each word has a space before it.

@@ -1,5 +1,6 @@
 // Measures pages that were read back from their SVG, for things that run into each other and for
 // arrows that are missing or point the wrong way.
+import unicode
 import ./arial
 import ./seen { Area, Label, Line, Seen, Spot, Symbol, Thing }
 
@@ -172,20 +173,33 @@ pub fn expect_title_fits(page: Seen) {
 }
 
 // The labels are all of the words, in order, and nothing else. One only ends inside a word if that
-// word would take more than nine tenths of `room`.
+// word would take more than nine tenths of `room`, and then it ends after a hyphen, unless the part
+// between hyphens would take that much too.
 pub fn expect_words(labels: [Label], words: Str, room: Int) {
   var rest = words
   for label in labels {
     after = rest.strip_prefix(label.text) else panic("found \"{label.text}\" for \"{rest}\"")
     if not after.is_empty() and not after.starts_with(" ") {
       start = words[..words.size - after.size].split(' ').last() else ""
-      expect 10 * arial.width(start + after.cut(' ').0, label.size) > 9 * room
+      end = after.cut(' ').0
+      expect 10 * arial.width(start + end, label.size) > 9 * room
+
+      part_start = split_at_hyphens(start).last() else panic("there's always one part")
+      part_end = split_at_hyphens(end)[0]
+      if not part_start.is_empty() {
+        expect not part_end.is_empty()
+        expect 10 * arial.width(part_start + part_end, label.size) > 9 * room
+      }
     }
 
     rest = after.trim_start()
   }
 
   expect rest == ""
+}
+
+fn split_at_hyphens(word: Str) -> List<Str> {
+  unicode.split_where(word, c => c is '-' | '\u{2010}' | '\u{2011}')
 }
 
 const arrow_length = 32
