@@ -14,6 +14,7 @@
 8. Pages are never saved with something essential missing.
 9. A choice that we've settled is never offered to my child, and nothing from its other options is on the pages.
 10. A note at the end of a line never changes the pages or the report.
+11. My child never sees a word cut between letters when its parts between hyphens each fit.
 
 ## Other rules that a user would notice
 - An option that has no step left is dropped, along with its breaks. A choice with one option left is drawn as plain steps, and one with none disappears.
@@ -32,7 +33,9 @@
 - A line of the file ends at any of Unicode's line breaks, including a lone CR and a word processor's soft return.
 - Names ignore case, and no two steps, stand-ins or breaks share one. Only a step or a stand-in can be needed, since a break may not be taken.
 - A break has no check box, for the same reason.
-- A card grows downward to hold its words, and a word that's wider than the card is broken.
+- A card grows downward to hold its words.
+- On a card or in a title, a word that fits a line stays whole. A wider one is broken after a hyphen, and only a part that's still too wide is broken between letters. No word gains a space within a line.
+- U+2010 and the non-breaking U+2011 count as hyphens, and dashes don't. If a part only fits without its hyphen, the hyphen stays with it and reaches into the margin.
 - A choice that's longer than a row, or a choice or a card that's taller than a page, shrinks every page until it fits, without limit, and the command says so.
 - Every page starts at its top left, and ends at a sign that names the next page.
 - If the folder has a page-N.svg, in capitals or not, that this program didn't draw, nothing is saved. A page that it did draw is known by its first line, and is replaced even if the rest was edited since.

@@ -3,16 +3,77 @@
 import unicode
 import ./folding { fold }
 
-// Breaks the text into lines at its spaces. A word that's wider than a whole line is broken too.
+// Breaks the text into lines at its spaces. A word that's wider than a whole line is broken too,
+// after a hyphen if it can be.
 pub fn wrap(text: Str, font_size: Int, width: Int) -> List<Text> {
   room = width * em / font_size
-  pieces = unicode.words(text).flat_map(word => {
-    letters = unicode.graphemes(word).list()
-    fold(letters, room, 0, letter => letter_width(letter)).map(piece => piece.join(""))
-  })
+  space = letter_width(" ")
+  var lines = List<List<Piece>>(), used = 0
+  for piece in split_text(text, room) {
+    gap = if piece.follows_hyphen { 0 } else { space }
+    if lines.is_empty() or used + gap + piece.width > room {
+      used = piece.width
+      lines.push([piece])
+    } else {
+      used += gap + piece.width
+      lines[lines.size - 1].push(piece)
+    }
+  }
 
-  fold(pieces, room, letter_width(" "), piece => text_width(piece)).map(line => line.join(" "))
+  lines.map(line => join_pieces(line))
 }
+
+// Returns the lines of `wrap` as one, with no space where a word was broken after a hyphen.
+pub fn one_line(text: Str, font_size: Int, width: Int) -> Text {
+  join_pieces(split_text(text, width * em / font_size))
+}
+
+// A word, or as much of one as stays together on a line.
+type Piece { text: Text, width: Int, follows_hyphen: Bool }
+
+fn Piece.new(text: Str, follows_hyphen: Bool) -> Piece {
+  Piece { text, width: text_width(text), follows_hyphen }
+}
+
+fn join_pieces(pieces: [Piece]) -> Text {
+  var line = ""
+  for at, piece in pieces {
+    if at > 0 and not piece.follows_hyphen { line.add(" ") }
+    line.add(piece.text)
+  }
+
+  line
+}
+
+fn split_text(text: Str, room: Int) -> List<Piece> {
+  unicode.words(text).flat_map(word => split_word(word, room))
+}
+
+fn split_word(word: Str, room: Int) -> List<Piece> {
+  whole = Piece(word, follows_hyphen: false)
+  if whole.width <= room { return [whole] }
+
+  letters = unicode.graphemes(word).list()
+  var pieces = List<Piece>(), start = 0
+  for end in 1..=letters.size {
+    if end < letters.size and not is_hyphen(letters[end - 1]) { continue }
+    for at, run in fold(letters[start..end], room, 0, letter => room_needed(letter)) {
+      pieces.push(Piece(run.join(""), follows_hyphen: start > 0 and at == 0))
+    }
+
+    start = end
+  }
+
+  pieces
+}
+
+// A part that fits isn't cut to make room for its hyphen, which is narrow enough for the margins.
+fn room_needed(letter: Str) -> Int {
+  if is_hyphen(letter) { 0 } else { letter_width(letter) }
+}
+
+// Even a non-breaking hyphen is a better place to break than between two letters.
+fn is_hyphen(letter: Str) -> Bool { letter.chars.any(c => c is '-' | '\u{2010}' | '\u{2011}') }
 
 // Widths are in thousandths of the font's size.
 const em = 1000

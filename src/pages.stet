@@ -30,6 +30,7 @@ pub data Booklet {
   height: Int,
   percent: Int,
   title: List<Text>,
+  name: Text,  // This is the title on one line, as a browser's tab shows it.
   pages: List<Drawing>,
   // For each page, these are the parts of the path in each of its rows.
   rows: ProofOnly<List<List<List<Part>>>>,
@@ -112,6 +113,7 @@ pub fn lay_out(title: Str, path: [Part], paper: Paper, across: Across) -> Bookle
     height,
     percent: 100 * usual_width / width,
     title: title_lines,
+    name: lettering.one_line(title, title_size, width - side_margin),
     pages,
     rows: proof_only(sheet_rows),
   }

@@ -32,7 +32,7 @@ pub fn page(booklet: Booklet, number: Int) -> Text {
 
   whole: Html = """
     <svg xmlns="http://www.w3.org/2000/svg" width="{millimeters(booklet.paper.width)}" height="{millimeters(booklet.paper.height)}" viewBox="0 0 {booklet.width} {booklet.height}" font-family="Arial, Helvetica, sans-serif" font-weight="bold" text-anchor="middle" fill="{ink}">
-    <title>{booklet.title.join(" ")}</title>
+    <title>{booklet.name}</title>
     <rect width="{booklet.width}" height="{booklet.height}" fill="#fff"/>
     {title}
     {RoadStyle.all.map(style => roads(drawn.roads.filter(road => style_of(road) == style), style))}

@@ -126,6 +126,12 @@ test "a word that fits on its card isn't broken" {
   expect seen.cards(draw("step comb: {word}", :a3, 4))[0].words == word
 }
 
+test "a part that only just fits keeps its hyphen, inside its card" {
+  shown = seen.cards(draw("step comb: HAIRDRESSER-approved", :a3, 4))[0]
+  expect shown.labels.map(label => label.text) == ["HAIRDRESSER-", "approved"]
+  measures.expect_legible(shown)
+}
+
 test "a row of hands stays inside its card" {
   measures.expect_legible(seen.cards(draw("step hello: 🖐🖐🖐🖐🖐🖐🖐", :a3, 4))[0])
 }
