@@ -497,6 +497,22 @@ test "a long word is broken after its hyphen" with scenarios {
   })
 }
 
+test "a pasted word that fits isn't broken by its soft hyphens" with scenarios {
+  pasted = "My ap\u{ad}point\u{ad}ment"
+  file = "{hyphenated}\nstep wait: {pasted}\n"
+  scenarios.run(main, autostart: false, files: [("in", file)], () => {
+    expect run_command("draw in -o out") == CommandResult { stdout: "Saved 1 page.\n" }
+    expect lines_saved() == [
+      "I wear noise- / cancelling / headphones",
+      "A sensory- / friendly salon",
+      "My / appointment",
+    ]
+
+    expect run_command("draw in -o out --title '{pasted}'").exit_code == 0
+    expect title_saved() == ["My appointment"]
+  })
+}
+
 test "the help shows --pick" with scenarios {
   scenarios.run(main, autostart: false, () => {
     expect run_command("draw --help").stdout.contains("--pick NAME")
