@@ -161,6 +161,15 @@ test "at any width, a word is broken no more than it has to be" {
   }
 }
 
+test "no invisible character makes a word too wide" {
+  for code in 0..0x10000 {
+    c = Char.of(u32(code)) else continue
+    if unicode.is_default_ignorable(c) and not unicode.is_letter(c) {
+      expect wrap("{c}ap{c}point{c}ment{c}", 21, 160).size == 1
+    }
+  }
+}
+
 test "no letter is lost" (text: Text) {
   expect wrap(text, 20, 60).join("").replace(" ", "") == unicode.words(text).join("")
 }

@@ -101,6 +101,29 @@ test "every card and title has all of its words, where they can be read" (
   }
 }
 
+fn with_soft_hyphens(edit rng: random.Rng, words: Str) -> Text {
+  var pasted = ""
+  for c in words.chars {
+    pasted.add("\u{ad}".repeat(rng.below(2) * rng.below(3)) + "{c}")
+  }
+
+  pasted + "\u{ad}".repeat(rng.below(2))
+}
+
+test "soft hyphens anywhere in the words or the title don't change the pages" (seed: u32) {
+  var rng = random.new(seed)
+  made = MadeUp(edit rng)
+  if made.moves() is none { return }
+
+  var pasted = ""
+  for line in made.file().lines() {
+    words = (line.strip_prefix("title ") else line.cut_text(": ").1) else ""
+    pasted.add("{line.trim_suffix(words)} {with_soft_hyphens(edit rng, words + " # a note")}\n")
+  }
+
+  expect draw(pasted, :a3, 2) == draw(made.file(), :a3, 2)
+}
+
 test "a line that's all one letter stays inside its card" {
   for letter in arial.letters() {
     if letter == ' ' { continue }

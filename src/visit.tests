@@ -137,6 +137,7 @@ test "a mistake is reported with its line" {
   expect_mistake("title a\ntitle b", 2, :second_title)
   expect_mistake("step my cape: a", 1, :bad_name("my cape"))
   expect_mistake("step cape\u{fe0f}: a", 1, :bad_name("cape\u{fe0f}"))
+  expect_mistake("step ca\u{ad}pe: a", 1, :bad_name("ca\u{ad}pe"))
   expect_mistake("step : a", 1, :bad_name(""))
   expect_mistake("step cape: a\nbreak CAPE: b", 2, :repeated_name("cape"))
   expect_mistake("step cape, needs: a", 1, :bad_detail("needs"))
@@ -352,6 +353,18 @@ test "a commented-out step is reported after a break too, but not if no step is 
   expect error_for("step cape: a\nbreak toy: b\n#step dryer: c\ninstead towel: d")
     == commented_out_error(4)
   expect_mistake("#step dryer: c\ninstead towel: d", 2, :stray_stand_in)
+}
+
+test "a soft hyphen doesn't hide a mistake" {
+  file = each(
+    "step wash: Wet, ~es~sential",
+    "step wash: Wet, needs ~ wa~sh",
+    "step wash: ~ ~",
+    "title ~",
+    "step cape: a\n~#~st~ep dryer: b\ninstead towel: c",
+  )
+  error = error_for(file.replace("~", ""))
+  expect error is not none and error_for(file.replace("~", "\u{ad}")) == error
 }
 
 test "a damaged file is read or refused, and never crashes" (at: u16, length: u8, put: Text) {
