@@ -2,6 +2,7 @@
 
 ## Open questions about the spec
 - Is `# Step down # Mum says: slowly` a commented-out step? For now it isn't, since its only colon is in a note: rule 10 holds.
+- May two small flaws be mended, though that changes pages that have no reported fault? An invisible character other than a soft hyphen can make a line end early. And a title's word that's cut between letters has a space there in a browser's tab. For now both stay.
 
 ## Rules that must always hold
 1. My child never sees anything that we skipped, or anything that needs what isn't drawn, stand-ins included.
@@ -36,6 +37,7 @@
 - A card grows downward to hold its words.
 - On a card or in a title, a word that fits a line stays whole. A wider one is broken after a hyphen, and only a part that's still too wide is broken between letters. No word gains a space within a line.
 - U+2010 and the non-breaking U+2011 count as hyphens, and dashes don't. If a part only fits without its hyphen, the hyphen stays with it and reaches into the margin.
+- Soft hyphens (U+00AD) are ignored in cards' words, titles and comments, and refused in a name. Other invisible characters, such as a zero-width space, are kept, but never get a word cut between letters.
 - A choice that's longer than a row, or a choice or a card that's taller than a page, shrinks every page until it fits, without limit, and the command says so.
 - Every page starts at its top left, and ends at a sign that names the next page.
 - If the folder has a page-N.svg, in capitals or not, that this program didn't draw, nothing is saved. A page that it did draw is known by its first line, and is replaced even if the rest was edited since.

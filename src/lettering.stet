@@ -28,6 +28,9 @@ pub fn one_line(text: Str, font_size: Int, width: Int) -> Text {
   join_pieces(split_text(text, width * em / font_size))
 }
 
+// Pasted text may have these, and staff can't see them.
+pub fn without_soft_hyphens(text: Str) -> Text { text.replace("\u{ad}", "") }
+
 // A word, or as much of one as stays together on a line.
 type Piece { text: Text, width: Int, follows_hyphen: Bool }
 
@@ -46,7 +49,7 @@ fn join_pieces(pieces: [Piece]) -> Text {
 }
 
 fn split_text(text: Str, room: Int) -> List<Piece> {
-  unicode.words(text).flat_map(word => split_word(word, room))
+  unicode.words(without_soft_hyphens(text)).flat_map(word => split_word(word, room))
 }
 
 fn split_word(word: Str, room: Int) -> List<Piece> {
@@ -67,9 +70,15 @@ fn split_word(word: Str, room: Int) -> List<Piece> {
   pieces
 }
 
-// A part that fits isn't cut to make room for its hyphen, which is narrow enough for the margins.
+// A part that fits isn't cut to make room for what can't be seen, or for its hyphen, which is
+// narrow enough for the margins.
 fn room_needed(letter: Str) -> Int {
-  if is_hyphen(letter) { 0 } else { letter_width(letter) }
+  if is_invisible(letter) or is_hyphen(letter) { 0 } else { letter_width(letter) }
+}
+
+// Hangul's fillers are blank too, but they're letters, and take room.
+fn is_invisible(letter: Str) -> Bool {
+  letter.chars.all(c => unicode.is_default_ignorable(c) and not unicode.is_letter(c))
 }
 
 // Even a non-breaking hyphen is a better place to break than between two letters.
@@ -171,5 +180,6 @@ test "no invisible character makes a word too wide" {
 }
 
 test "no letter is lost" (text: Text) {
-  expect wrap(text, 20, 60).join("").replace(" ", "") == unicode.words(text).join("")
+  expect wrap(text, 20, 60).join("").replace(" ", "")
+    == unicode.words(text).join("").replace("\u{ad}", "")
 }

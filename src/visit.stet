@@ -1,6 +1,7 @@
 // A visit as the staff wrote it, and how its file is read.
 import system
 import unicode
+import ./lettering { without_soft_hyphens }
 import ./needs { has_dependents, with_dependents }
 import ./pictures { Picture }
 
@@ -186,12 +187,16 @@ fn is_line_break(c: Char) -> Bool {
 
 fn words_before_note(line: Str) -> List<Str> {
   var words = unicode.words(line)
+  words.retain(word => not without_soft_hyphens(word).is_empty())
   if words.find_where(word => starts_note(word)) is some(at) { words.truncate(at) }
   words
 }
 
-// A number, as in "a #2 guard", doesn't.
-fn starts_note(word: Str) -> Bool { word.starts_with("#") and word.get(1) is not some('0'..='9') }
+// The # of a number, as in "a #2 guard", doesn't start one.
+fn starts_note(word: Str) -> Bool {
+  visible = without_soft_hyphens(word)
+  visible.starts_with("#") and visible.get(1) is not some('0'..='9')
+}
 
 fn is_commented_step(comment: Str) -> Bool {
   words = words_before_note(unicode.trim_where(comment, c => c == '#' or c.is_space()))
@@ -223,8 +228,9 @@ type Reader {
 }
 
 fn Reader.read_line(edit self, line_number: Int, line: Str) {
-  if unicode.trim(line).starts_with("#") {
-    if is_commented_step(line) { @follows_commented_step = true }
+  visible = without_soft_hyphens(line)
+  if unicode.trim(visible).starts_with("#") {
+    if is_commented_step(visible) { @follows_commented_step = true }
     return
   }
 
@@ -269,7 +275,8 @@ fn Reader.read_step(edit self, line_number: Int, text: Str, replaces: Text?) {
 // Reads text such as "dry, picture towel, needs wash: We pat my hair dry". A stop that names no
 // picture gets the one with its own name, or else the usual one.
 fn Reader.read_stop(edit self, line_number: Int, text: Str, usual_picture: Picture?) -> Stop {
-  (heading, some(words)) = text.cut(':') else fail Problem.missing_words
+  (heading, some(written)) = text.cut(':') else fail Problem.missing_words
+  words = without_soft_hyphens(written)
   if words.is_blank() { fail Problem.missing_words }
 
   fields = heading.split(',').map(field => name_key(field))

@@ -291,7 +291,12 @@ test "a # is kept before a digit from 0 to 9, or inside a word, and nowhere else
     c = Char.of(u32(code)) else panic("these are all characters")
     if c.is_space() or c == '#' { continue }
 
-    kept = if "0123456789".contains("{c}") { "A {c}# #{c} guard" } else { "A {c}#" }
+    kept: Text = match c {
+      '0'..='9' => "A {c}# #{c} guard"
+      '\u{ad}' => "A"  // A soft hyphen is ignored, so the # after it begins a word.
+      else => "A {c}#"
+    }
+
     read = parse("title A {c}# #{c} guard\nstep comb: A {c}# #{c} guard")
     expect read.title == kept and read.path == [:step(stop(2, "comb", :comb, kept))]
   }
