@@ -63,3 +63,17 @@ test "$("$PROGRAM" draw wide -o out --pick s10000 | grep -c "wasn't picked.$")" 
 test "$(cat out/* | grep -c 'class="step"')" = 1
 test "$("$PROGRAM" draw deep -o out --pick home | grep -c "wasn't picked.$")" = 100
 test "$(grep -c '>choose<' out/page-1.svg)" = 0
+
+# Each step's words name a later step, though only the last has a detail there.
+awk 'BEGIN {
+  for (i = 0; i < 100000; i++) print "step s" i ", picture comb: Comb, needs s" i + 1 " soon # Note"
+  print "step s100000, picture toy: Toy, needs s0"
+}' > late
+"$PROGRAM" draw late -o out 2>&1 | grep -q 'line 100001: "needs" goes before the colon'
+
+awk 'BEGIN {
+  printf "step comb: "
+  for (i = 0; i < 100000; i++) printf "can\302\255celling-"
+}' > hyphens
+"$PROGRAM" draw hyphens -o out > report
+test "$(grep -o '>cancelling-<' out/page-1.svg | grep -c .)" = 100000
