@@ -62,14 +62,14 @@ On any line, a word that begins with `#` starts a note, and the line is read as 
 So put a space on each side of the `#`. The rule can't catch "Warm water #2nd visit" or "Warm water# ask mum", which are printed whole. Nor can it tell a note from words for the child, so "I am #brave" is drawn as "I am".
 
 ### Slips that are caught
-**A detail after the colon** is refused, as in `line 2: "needs" goes before the colon`. That's when a card's words have a comma, and then just one of these up to the next comma or the end, in any case:
+**A detail after the colon** is refused, as in `line 2: "needs" goes before the colon`. That's when a card's words have a comma, and then just one of these up to the next comma or the end, ignoring case:
 - `essential`
 - `picture` and one built-in picture's name
 - `needs` and one or more names, all of steps or stand-ins anywhere in the visit
 
 So "My hair is wet, needs drying" is drawn, unless a step is named `drying`. The check can't catch a detail that has no comma before it, a misspelled name or anything extra, as in "Dry needs wash", "Dry, needs wsh" or "Snip, essential!". Those are printed on the card, and aren't obeyed.
 
-**A stand-in whose step is commented out** is refused, as in `line 3: the step above this "instead" is commented out`. A commented-out step is a comment line whose first word after its `#` signs is `step`, in any case, and that has a colon before any note. One can't come between an `instead` and the step or stand-in above it, so comment out a step's stand-ins along with it. Other comments can, including a commented-out `instead`.
+**A stand-in whose step is commented out** is refused, as in `line 3: the step above this "instead" is commented out`. A commented-out step is a comment line whose first word after its `#` signs is `step`, ignoring case, and that has a colon before any note. One can't come between an `instead` and the step or stand-in above it, so comment out a step's stand-ins along with it. Other comments can, including a commented-out `instead`.
 
 The check can't catch a step that was deleted, or one that's commented out with other words in front, as in `# old step dryer: Warm air`. Its stand-ins then go to the step above.
 
@@ -104,11 +104,12 @@ Proved of the layout, which says where each card, sign and road goes:
 The layout's proofs take a road as a thin line with sharp corners, and stop before the SVG is written. None of the proofs, for skipping, picking or layout, rules out a crash. That's only tested.
 
 Only tested:
-- Reading the file and the options, and which mistakes in them are refused, with which line.
+- Reading the file and the options, and which mistakes in them are refused, with which line. That includes notes, details after the colon and commented-out steps.
 - The report, and the wording of errors for bad picks and lost essentials, which are compared with a model's on made-up visits.
 - That the SVG keeps the rules above, with roads at their full width and their corners rounded. The tests make up visits, follow the path in their SVG, and compare it with a model of the spec. That also shows that there's no stray road, and no junction where there shouldn't be one. Roads that share a fork or a join are only tested as thin lines, and in a large choice they do run together for some way.
 - That every card shows its own picture. The tests know a picture by src/golden/pictures.svg, which was checked by eye.
 - That a card has all of its words, inside it and clear of its picture and its check box, and that the whole title is on the page.
+- That a word is only cut between letters if a part between its hyphens is too wide for a line, and that soft hyphens in the words or the title don't change the pages.
 - That cards, signs and roads are on the paper, that nothing covers a sign or an "or", and that arrows point the right way in every row and loop, clear of each other.
 - That the saved files are those pages, and that an earlier run's pages are never found among them, even after a crash or with two runs at once.
 - That someone else's files are never removed. The compiler does check that a page is only ever saved under a name that's free.
