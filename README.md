@@ -69,14 +69,17 @@ So put a space on each side of the `#`. The rule can't catch "Warm water #2nd vi
 
 So "My hair is wet, needs drying" is drawn, unless a step is named `drying`. The check can't catch a detail that has no comma before it, a misspelled name or anything extra, as in "Dry needs wash", "Dry, needs wsh" or "Snip, essential!". Those are printed on the card, and aren't obeyed.
 
-**A stand-in whose step is commented out** is refused, as in `line 3: the step above this "instead" is commented out`. A commented-out step is a comment line whose first word after its `#` signs is `step`, ignoring case, and that has a colon before any note. One can't come between an `instead` and the step or stand-in above it, so comment out a step's stand-ins along with it. Other comments can, including a commented-out `instead`.
+**A stand-in whose step is commented out** is refused, as in `line 3: the step above this "instead" is commented out`. A commented-out step is a comment line whose first word after its `#` signs is `step`, ignoring case, and that has a colon before any note, so `# Step down # Mum says: slowly` isn't one. One can't come between an `instead` and the step or stand-in above it, so comment out a step's stand-ins along with it. Other comments can, including a commented-out `instead`.
 
 The check can't catch a step that was deleted, or one that's commented out with other words in front, as in `# old step dryer: Warm air`. Its stand-ins then go to the step above.
 
-### Three things to watch for
+### Limits
 - Put a step that belongs to just one option inside that option. A step may need a later step, or one in a choice, but if the towel comes after the choice of wash or spray, a child who picks the spray is led to it too.
 - A card's words aren't searched for skipped things, so "No clippers today" is drawn for a child who skips the clippers.
 - Right-to-left scripts, such as Arabic and Hebrew, aren't supported.
+- Choices nest at most 100 deep, and `--across` is at most 100.
+- An invisible character other than a soft hyphen can make a line end early.
+- A title's word that's cut between letters has a space there in a browser's tab.
 
 ## What's proved, and what's tested
 Proved of skipping and picking, once the visit has been read:
