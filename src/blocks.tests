@@ -1,4 +1,6 @@
-fn blocks_of(text: Str) -> List<Block> { of_path(visit.parse(text).path) }
+import ./reading
+
+fn blocks_of(text: Str) -> List<Block> { of_path(reading.parse(text).path) }
 
 const long_words = "I can hold the comb while we count to twenty, and then we will stop and look"
 

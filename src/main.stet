@@ -3,6 +3,7 @@ import cli
 import io
 import ./pages { Across, Paper }
 import ./pictures
+import ./reading
 import ./saving
 import ./skipping
 import ./visit
@@ -54,14 +55,14 @@ fn draw(file: Path, settings: Draw) -> u8 {
   }
 
   claim before skipping.plan(path, skips, picks) {
-    last visit.parse returned read
+    last reading.parse returned read
       and identical(read.path, path)
       and identical(skips, read.skips + settings.skips.map(skip => visit.name_key(skip)))
       and identical(picks, settings.picks.map(pick => visit.name_key(pick)))
   }
 
   text = io.read_text(file) catch e { return io.report(2, "haircut-path: {e}") }
-  written = visit.parse(text) catch e { return io.report(1, "haircut-path: {e}") }
+  written = reading.parse(text) catch e { return io.report(1, "haircut-path: {e}") }
   skips = written.skips + settings.skips.map(skip => visit.name_key(skip))
   picks = settings.picks.map(pick => visit.name_key(pick))
   plan = skipping.plan(written.path, skips, picks) catch e {

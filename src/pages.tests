@@ -1,11 +1,12 @@
 import ./drawing { MarkKind }
+import ./reading
 
 fn steps(prefix: Str, count: Int) -> Text {
   List.filled_by(count, index => "step {prefix}{index}, picture comb: Comb\n").join("")
 }
 
 fn booklet_of(text: Str, paper: Paper = :a3) -> Booklet {
-  lay_out("My haircut", visit.parse(text).path, paper, 4)
+  lay_out("My haircut", reading.parse(text).path, paper, 4)
 }
 
 // Returns the names in each row of cards, as they're seen from left to right.
@@ -44,7 +45,7 @@ test "a choice that's longer than a row shrinks the page, and stays in one row" 
 }
 
 test "a title has the whole width of a page that was shrunk" {
-  path = visit.parse("choice\n{steps("a", 2)}or\n{steps("b", 1)}end").path
+  path = reading.parse("choice\n{steps("a", 2)}or\n{steps("b", 1)}end").path
   expect lay_out("Haarschneidemaschine", path, :a3, 1).title == ["Haarschneidemaschine"]
 }
 

@@ -1,3 +1,5 @@
+import ./reading
+
 const salon = """
   step chair: .
   choice
@@ -27,7 +29,7 @@ const salon = """
   """
 
 fn unpicked(picks: [Text]) -> Text {
-  find_unpicked(visit.parse(salon).path, picks).keys().sorted().join(" ")
+  find_unpicked(reading.parse(salon).path, picks).keys().sorted().join(" ")
 }
 
 test "a pick passes over all that's in the options before and after its own" {

@@ -1,13 +1,13 @@
 import sim
 import system { FakeDisk }
-import ./visit
+import ./reading
 
 with Fs, Disk, FileInfo, FileControl = FakeDisk.new()
 
 // Each page holds two steps.
 fn booklet_of(title: Str, page_count: Int) -> Booklet {
   text = List.filled_by(2 * page_count, index => "step s{index}, picture comb: Comb\n").join("")
-  pages.lay_out(title, visit.parse(text).path, :a4, 1)
+  pages.lay_out(title, reading.parse(text).path, :a4, 1)
 }
 
 fn pages_with(title: Str) -> Int {

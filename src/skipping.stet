@@ -4,9 +4,10 @@ part proofs/skipping
 import system
 import ./needs { is_within }
 import ./picking { are_good, holds, is_unpicked, passes_over, settles }
+import ./stand_ins { is_well_formed }
 import ./visit {
-  Choice, Part, Stop, all_steps, all_stops, is_well_formed, list_stops, parts_in, parts_of,
-  steps_in, steps_of, stops_in, stops_of,
+  Choice, Part, Stop, all_steps, all_stops, list_stops, parts_in, parts_of, steps_in, steps_of,
+  stops_in, stops_of,
 }
 
 // `path` is all that the rest of the program gets, so it can't draw what was left out.

@@ -1,3 +1,5 @@
+import ./reading
+
 const salon = """
   step cape: .
   step wash: .
@@ -29,11 +31,11 @@ fn outline(path: [Part]) -> Text {
 }
 
 fn skip(text: Str, skips: [Text], picks: [Text] = []) -> Text {
-  outline(plan(visit.parse(text).path, skips, picks).path)
+  outline(plan(reading.parse(text).path, skips, picks).path)
 }
 
 test "with nothing skipped, the path is as it was written" {
-  expect skip(salon, []) == outline(visit.parse(salon).path)
+  expect skip(salon, []) == outline(reading.parse(salon).path)
 }
 
 test "a skipped step takes with it all that depends on it, before or after" {
@@ -73,7 +75,7 @@ test "a skip that matches nothing is refused, and so is an empty visit" {
 }
 
 test "staff are told why each stop was left out" {
-  path = visit.parse(salon).path
+  path = reading.parse(salon).path
   skips: List<Text> = ["wash", "clippers", "cape"]
   expect explain(path, skips, plan(path, skips, [])) == [
     "Left out cape, which is skipped.",
@@ -100,7 +102,7 @@ const drying = """
   """
 
 fn report(text: Str, skips: [Text], picks: [Text] = []) -> List<Text> {
-  path = visit.parse(text).path
+  path = reading.parse(text).path
   explain(path, skips, plan(path, skips, picks))
 }
 

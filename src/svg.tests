@@ -5,12 +5,12 @@ import ./made_up { MadeUp }
 import ./measures
 import ./pages { Across, Paper }
 import ./pictures { Picture }
+import ./reading
 import ./seen { Seen }
 import ./skipping
-import ./visit
 
 fn draw(file: Str, paper: Paper, across: Across) -> List<Seen> {
-  written = visit.parse(file)
+  written = reading.parse(file)
   path = skipping.plan(written.path, written.skips, []).path
   booklet = pages.lay_out(written.title, path, paper, across)
   List.filled_by(booklet.pages.size, index => Seen(page(booklet, index + 1)))

@@ -244,7 +244,7 @@ proof fn places_stay_filled(
   claim takes_turns(untried, skipped, stops)
 
   prove every stop in stops {
-    if visit.has_alternative(stop, stops) and unused.has(stop.name) { untried.has(stop.name) }
+    if stand_ins.has_alternative(stop, stops) and unused.has(stop.name) { untried.has(stop.name) }
   }
 
   prove every at, stop in stops {

@@ -1,0 +1,221 @@
+// Reads a visit's file, and refuses one that has a mistake.
+import unicode
+import ./lettering { without_soft_hyphens }
+import ./mistakes { Mistake, Problem }
+import ./pictures { Picture }
+import ./stand_ins { check_stand_ins, has_settled_places }
+import ./visit { Choice, Part, Stop, Visit, list_stops, max_nesting, name_key, stops_in }
+
+const default_title = "My haircut"
+
+// Reads a visit's file, in the format that README.md describes.
+pub fn parse(text: Str) -> Visit {
+  claim if succeeds { has_settled_places(stops_in(result.path)) }
+
+  var reader = Reader {}
+  for index, line in split_lines(text.trim_prefix("\u{feff}")) {
+    reader.read_line(index + 1, line) catch problem {
+      fail Mistake { line_number: index + 1, problem }
+    }
+  }
+
+  reader.finish()
+}
+
+// Splits wherever an editor may show a new line, so that a skip can't hide in the line above it.
+// Text that's pasted from a word processor may have any of these.
+fn split_lines(text: Str) -> List<Text> {
+  plain = text.replace("\r\n", "\n")
+  unicode.split_where(plain, is_line_break).map(line => "{line}")
+}
+
+fn is_line_break(c: Char) -> Bool {
+  c is '\n' | '\r' | '\u{b}' | '\u{c}' | '\u{85}' | '\u{2028}' | '\u{2029}'
+}
+
+fn words_before_note(line: Str) -> List<Str> {
+  var words = unicode.words(line)
+  words.retain(word => not without_soft_hyphens(word).is_empty())
+  if words.find_where(word => starts_note(word)) is some(at) { words.truncate(at) }
+  words
+}
+
+// The # of a number, as in "a #2 guard", doesn't start one.
+fn starts_note(word: Str) -> Bool {
+  visible = without_soft_hyphens(word)
+  visible.starts_with("#") and visible.get(1) is not some('0'..='9')
+}
+
+fn is_commented_step(comment: Str) -> Bool {
+  words = words_before_note(unicode.trim_where(comment, c => c == '#' or c.is_space()))
+  words.first()?.lower_ascii() == "step" and words.any(word => word.has(':'))
+}
+
+// A choice whose "end" hasn't been read. `before` is the path that leads up to it.
+type OpenChoice { before: List<Part>, choice: Choice }
+
+// A step may need a later one, so these are only looked up at the end of the file.
+type Need { line_number: Int, name: Text }
+
+type Reader {
+  title: Text? = none,
+  skips: List<Text> = [],
+  names: Set<Text> = Set(),
+  step_names: Set<Text> = Set(),
+  needs: List<Need> = [],
+  // This is the latest option of the innermost open choice, if there is one.
+  path: List<Part> = [],
+  open: List<OpenChoice> = [],
+  // An "instead" on the next line would stand in for this step.
+  step_above: Text? = none,
+  // But if this is set, it was written for a step that has since been commented out.
+  follows_commented_step: Bool = false,
+}
+
+fn Reader.read_line(edit self, line_number: Int, line: Str) {
+  visible = without_soft_hyphens(line)
+  if unicode.trim(visible).starts_with("#") {
+    if is_commented_step(visible) { @follows_commented_step = true }
+    return
+  }
+
+  words = words_before_note(line)
+  [first, ..] = words else return
+  keyword = first.lower_ascii()
+  rest = words[1..].join(" ")
+  step_above = @step_above.take()
+  follows_commented_step = replace(edit @follows_commented_step, false)
+  match keyword {
+    "choice" if name_key(rest) == "essential" => @begin_choice(line_number, is_essential: true)
+    "choice" | "or" | "end" if not rest.is_empty() => fail Problem.unexpected_words(keyword)
+    "title" | "skip" | "step" | "instead" | "break" if rest.is_empty() => fail Problem.missing_words
+    "title" if @title is not none => fail Problem.second_title
+    "title" => @title = rest
+    "skip" => @skips.append(unicode.words(rest.replace(",", " ")).map(name => name_key(name)))
+    "step" => @read_step(line_number, rest, replaces: none)
+    "instead" if follows_commented_step and not @step_names.is_empty() =>
+      fail Problem.step_commented_out
+    "instead" if step_above is none => fail Problem.stray_stand_in
+    "instead" => @read_step(line_number, rest, replaces: step_above)
+    "break" => {
+      stop = @read_stop(line_number, rest, usual_picture: :pause)
+      if stop.is_essential { fail Problem.misplaced_essential }
+      @path.push(:pause(stop))
+    }
+    "choice" => @begin_choice(line_number, is_essential: false)
+    "or" => @end_option(keyword)
+    "end" => @end_choice()
+    else => fail Problem.unknown_keyword(first)
+  }
+}
+
+fn Reader.read_step(edit self, line_number: Int, text: Str, replaces: Text?) {
+  stop = Stop { ..@read_stop(line_number, text, usual_picture: none), replaces }
+  if stop.is_essential and replaces is not none { fail Problem.misplaced_essential }
+  @step_names.add(stop.name)
+  @step_above = stop.place()
+  @path.push(:step(stop))
+}
+
+// Reads text such as "dry, picture towel, needs wash: We pat my hair dry". A stop that names no
+// picture gets the one with its own name, or else the usual one.
+fn Reader.read_stop(edit self, line_number: Int, text: Str, usual_picture: Picture?) -> Stop {
+  (heading, some(written)) = text.cut(':') else fail Problem.missing_words
+  words = without_soft_hyphens(written)
+  if words.is_blank() { fail Problem.missing_words }
+
+  fields = heading.split(',').map(field => name_key(field))
+  name = fields[0]
+  if not is_name(name) { fail Problem.bad_name(name) }
+  if not @names.add(name) { fail Problem.repeated_name(name) }
+
+  var chosen: Picture? = none, needs = List<Text>(), is_essential = false
+  for detail in fields[1..] {
+    detail_words = unicode.words(detail)
+    match detail_words {
+      ["picture", wanted] if chosen is none => {
+        chosen = Picture.from_name(wanted) else fail Problem.unknown_picture(wanted)
+      }
+      ["needs", _, ..] => for needed in detail_words[1..] {
+        needs.push(needed)
+        @needs.push(Need { line_number, name: needed })
+      }
+      ["essential"] => is_essential = true
+      else => fail Problem.bad_detail(detail)
+    }
+  }
+
+  picture =
+    chosen else Picture.from_name(name) else usual_picture else fail Problem.unknown_picture(name)
+  Stop { line_number, name, picture, words: words.trim(), needs, is_essential }
+}
+
+fn is_name(text: Str) -> Bool {
+  not text.is_empty()
+    and text.chars.all(
+      c => unicode.is_letter(c) or is_visible_mark(c) or c.is_digit() or c is '-' | '_'
+    )
+}
+
+// An accent or a vowel sign. An invisible mark could keep a name from matching its skip.
+fn is_visible_mark(c: Char) -> Bool {
+  unicode.category(c) is :nonspacing_mark | :spacing_mark and not unicode.is_default_ignorable(c)
+}
+
+fn Reader.begin_choice(edit self, line_number: Int, is_essential: Bool) {
+  if @open.size == max_nesting { fail Problem.too_deep }
+  choice = Choice { line_number, is_essential, options: [] }
+  @open.push(OpenChoice { before: replace(edit @path, []), choice })
+}
+
+fn Reader.end_option(edit self, keyword: Str) {
+  if @open.is_empty() { fail Problem.outside_choice(keyword) }
+  if @path.all(part => part is :pause(_)) { fail Problem.option_without_step }
+  @open[@open.size - 1].choice.options.push(replace(edit @path, []))
+}
+
+fn Reader.end_choice(edit self) {
+  @end_option("end")
+  OpenChoice { before, choice } = @open.pop() else panic("an option has just ended")
+  if choice.options.size < 2 { fail Problem.single_option }
+  @path = before
+  @path.push(:choice(choice))
+}
+
+fn Reader.finish(take self) -> Visit {
+  if @open.last() is some(OpenChoice { choice, .. }) {
+    fail Mistake { line_number: choice.line_number, problem: :unended_choice }
+  }
+
+  if @needs.first_where(need => not @step_names.has(need.name)) is some(need) {
+    fail Mistake { line_number: need.line_number, problem: :unknown_step(need.name) }
+  }
+
+  stops = list_stops(@path)
+  for stop in stops {
+    if find_detail(stop.words, @step_names) is some(keyword) {
+      fail Mistake { line_number: stop.line_number, problem: :detail_in_words(keyword) }
+    }
+  }
+
+  check_stand_ins(stops)
+  Visit { title: @title else default_title, path: @path, skips: @skips }
+}
+
+// Returns the keyword of the first detail that's in a card's words, where it wouldn't be obeyed.
+fn find_detail(words: Str, step_names: Set<Text>) -> Text? {
+  after_comma = try words.cut(',').1
+  for phrase in after_comma.split(',') {
+    keys = unicode.words(phrase).map(word => name_key(word))
+    is_detail = match keys {
+      ["essential"] => true
+      ["picture", name] => Picture.from_name(name) is not none
+      ["needs", _, ..] => keys[1..].all(name => step_names.has(name))
+      else => false
+    }
+
+    if is_detail { return keys[0] }
+  }
+
+  none
+}
