@@ -54,28 +54,25 @@ fn is_commented_step(comment: Str) -> Bool {
 // A choice whose "end" hasn't been read. `before` is the path that leads up to it.
 type OpenChoice { before: List<Part>, choice: Choice }
 
-// A step may need a later one, so these are only looked up at the end of the file.
-type Need { line_number: Int, name: Text }
+// What's above the next line, apart from blank lines and other comments. An "instead" there stands
+// in for a `step`, and is a mistake after anything else.
+type Above = no_step_yet | step(place: Text) | commented_step | other_line
 
 type Reader {
   title: Text? = none,
   skips: List<Text> = [],
   names: Set<Text> = Set(),
   step_names: Set<Text> = Set(),
-  needs: List<Need> = [],
   // This is the latest option of the innermost open choice, if there is one.
   path: List<Part> = [],
   open: List<OpenChoice> = [],
-  // An "instead" on the next line would stand in for this step.
-  step_above: Text? = none,
-  // But if this is set, it was written for a step that has since been commented out.
-  follows_commented_step: Bool = false,
+  above: Above = :no_step_yet,
 }
 
 fn Reader.read_line(edit self, line_number: Int, line: Str) {
   visible = without_soft_hyphens(line)
   if unicode.trim(visible).starts_with("#") {
-    if is_commented_step(visible) { @follows_commented_step = true }
+    if is_commented_step(visible) { @move_past(:commented_step) }
     return
   }
 
@@ -83,8 +80,8 @@ fn Reader.read_line(edit self, line_number: Int, line: Str) {
   [first, ..] = words else return
   keyword = first.lower_ascii()
   rest = words[1..].join(" ")
-  step_above = @step_above.take()
-  follows_commented_step = replace(edit @follows_commented_step, false)
+  above = @above
+  @move_past(:other_line)
   match keyword {
     "choice" if name_key(rest) == "essential" => @begin_choice(line_number, is_essential: true)
     "choice" | "or" | "end" if not rest.is_empty() => fail Problem.unexpected_words(keyword)
@@ -93,10 +90,11 @@ fn Reader.read_line(edit self, line_number: Int, line: Str) {
     "title" => @title = rest
     "skip" => @skips.append(unicode.words(rest.replace(",", " ")).map(name => name_key(name)))
     "step" => @read_step(line_number, rest, replaces: none)
-    "instead" if follows_commented_step and not @step_names.is_empty() =>
-      fail Problem.step_commented_out
-    "instead" if step_above is none => fail Problem.stray_stand_in
-    "instead" => @read_step(line_number, rest, replaces: step_above)
+    "instead" => match above {
+      :step(place) => @read_step(line_number, rest, replaces: place)
+      :commented_step => fail Problem.step_commented_out
+      :no_step_yet | :other_line => fail Problem.stray_stand_in
+    }
     "break" => {
       stop = @read_stop(line_number, rest, usual_picture: :pause)
       if stop.is_essential { fail Problem.misplaced_essential }
@@ -109,11 +107,17 @@ fn Reader.read_line(edit self, line_number: Int, line: Str) {
   }
 }
 
+// Until the first step, there's none that a stand-in could be given to by mistake, so an "instead"
+// is just a stray one, whatever it follows.
+fn Reader.move_past(edit self, take line: Above) {
+  if @above is not :no_step_yet { @above = line }
+}
+
 fn Reader.read_step(edit self, line_number: Int, text: Str, replaces: Text?) {
   stop = Stop { ..@read_stop(line_number, text, usual_picture: none), replaces }
   if stop.is_essential and replaces is not none { fail Problem.misplaced_essential }
   @step_names.add(stop.name)
-  @step_above = stop.place()
+  @above = :step(stop.place())
   @path.push(:step(stop))
 }
 
@@ -136,10 +140,7 @@ fn Reader.read_stop(edit self, line_number: Int, text: Str, usual_picture: Pictu
       ["picture", wanted] if chosen is none => {
         chosen = Picture.from_name(wanted) else fail Problem.unknown_picture(wanted)
       }
-      ["needs", _, ..] => for needed in detail_words[1..] {
-        needs.push(needed)
-        @needs.push(Need { line_number, name: needed })
-      }
+      ["needs", _, ..] => for needed in detail_words[1..] { needs.push(needed) }
       ["essential"] => is_essential = true
       else => fail Problem.bad_detail(detail)
     }
@@ -187,19 +188,28 @@ fn Reader.finish(take self) -> Visit {
     fail Mistake { line_number: choice.line_number, problem: :unended_choice }
   }
 
-  if @needs.first_where(need => not @step_names.has(need.name)) is some(need) {
-    fail Mistake { line_number: need.line_number, problem: :unknown_step(need.name) }
-  }
-
+  // A card may name a later step, so these checks wait for the end of the file.
   stops = list_stops(@path)
+  check_needs(stops, @step_names)
+  check_words(stops, @step_names)
+  check_stand_ins(stops)
+  Visit { title: @title else default_title, path: @path, skips: @skips }
+}
+
+fn check_needs(stops: [Stop], step_names: Set<Text>) {
   for stop in stops {
-    if find_detail(stop.words, @step_names) is some(keyword) {
+    if stop.needs.first_where(need => not step_names.has(need)) is some(name) {
+      fail Mistake { line_number: stop.line_number, problem: :unknown_step(name) }
+    }
+  }
+}
+
+fn check_words(stops: [Stop], step_names: Set<Text>) {
+  for stop in stops {
+    if find_detail(stop.words, step_names) is some(keyword) {
       fail Mistake { line_number: stop.line_number, problem: :detail_in_words(keyword) }
     }
   }
-
-  check_stand_ins(stops)
-  Visit { title: @title else default_title, path: @path, skips: @skips }
 }
 
 // Returns the keyword of the first detail that's in a card's words, where it wouldn't be obeyed.

@@ -155,6 +155,20 @@ test "a mistake is reported with its line" {
   expect_mistake("choice\n".repeat(101), 101, :too_deep)
 }
 
+test "the first unknown need is reported, ahead of an earlier detail after the colon" {
+  file = """
+    step comb: My hair is combed, essential
+    choice
+      step wash: Warm water
+      break drink, needs wash toy: I can have a drink
+    or
+      step spray, needs wsh: A little spray
+    end
+    break toy: I can cuddle my toy
+    """
+  expect_mistake(file, 4, :unknown_step("toy"))
+}
+
 test "a stand-in has to follow a step, and is written like one" {
   above = each(
     "",
@@ -358,6 +372,7 @@ test "a commented-out step is reported after a break too, but not if no step is 
   expect error_for("step cape: a\nbreak toy: b\n#step dryer: c\ninstead towel: d")
     == commented_out_error(4)
   expect_mistake("#step dryer: c\ninstead towel: d", 2, :stray_stand_in)
+  expect_mistake("break toy: b\n#step dryer: c\ninstead towel: d", 3, :stray_stand_in)
 }
 
 test "a soft hyphen doesn't hide a mistake" {
