@@ -134,21 +134,34 @@ fn Reader.read_stop(edit self, line_number: Int, text: Str, usual_picture: Pictu
   if not @names.add(name) { fail Problem.repeated_name(name) }
 
   var chosen: Picture? = none, needs = List<Text>(), is_essential = false
-  for detail in fields[1..] {
-    detail_words = unicode.words(detail)
-    match detail_words {
-      ["picture", wanted] if chosen is none => {
+  for field in fields[1..] {
+    match read_detail(field) {
+      some(:picture(wanted)) if chosen is none => {
         chosen = Picture.from_name(wanted) else fail Problem.unknown_picture(wanted)
       }
-      ["needs", _, ..] => for needed in detail_words[1..] { needs.push(needed) }
-      ["essential"] => is_essential = true
-      else => fail Problem.bad_detail(detail)
+      some(:needs(names)) => for needed in names { needs.push(needed) }
+      some(:essential) => is_essential = true
+      some(:picture(_)) | none => fail Problem.bad_detail(field)
     }
   }
 
   picture =
     chosen else Picture.from_name(name) else usual_picture else fail Problem.unknown_picture(name)
   Stop { line_number, name, picture, words: words.trim(), needs, is_essential }
+}
+
+// What may follow a stop's name, after a comma.
+type Detail = picture(Str) | needs(List<Str>) | essential
+
+// `key` has been through `name_key`. The names in the result haven't been looked up.
+fn read_detail(key: Str) -> Detail? {
+  words = unicode.words(key)
+  match words {
+    ["picture", name] => :picture(name)
+    ["needs", _, ..] => :needs(words[1..])
+    ["essential"] => :essential
+    else => none
+  }
 }
 
 fn is_name(text: Str) -> Bool {
@@ -216,15 +229,13 @@ fn check_words(stops: [Stop], step_names: Set<Text>) {
 fn find_detail(words: Str, step_names: Set<Text>) -> Text? {
   after_comma = try words.cut(',').1
   for phrase in after_comma.split(',') {
-    keys = unicode.words(phrase).map(word => name_key(word))
-    is_detail = match keys {
-      ["essential"] => true
-      ["picture", name] => Picture.from_name(name) is not none
-      ["needs", _, ..] => keys[1..].all(name => step_names.has(name))
-      else => false
+    key = name_key(phrase)
+    detail = read_detail(key) else continue
+    match detail {
+      :picture(name) => if Picture.from_name(name) is not none { return "picture" }
+      :needs(names) => if names.all(name => step_names.has(name)) { return "needs" }
+      :essential => return "essential"
     }
-
-    if is_detail { return keys[0] }
   }
 
   none
