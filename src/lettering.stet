@@ -2,10 +2,11 @@
 // how wide each letter is in bold Arial.
 import unicode
 import ./folding { fold }
+import ./soft_hyphens { CleanText }
 
 // Breaks the text into lines at its spaces. A word that's wider than a whole line is broken too,
 // after a hyphen if it can be.
-pub fn wrap(text: Str, font_size: Int, width: Int) -> List<Text> {
+pub fn wrap(text: CleanText, font_size: Int, width: Int) -> List<Text> {
   room = width * em / font_size
   space = letter_width(" ")
   var lines = List<List<Piece>>(), used = 0
@@ -24,12 +25,9 @@ pub fn wrap(text: Str, font_size: Int, width: Int) -> List<Text> {
 }
 
 // Returns the lines of `wrap` as one, with no space where a word was broken after a hyphen.
-pub fn one_line(text: Str, font_size: Int, width: Int) -> Text {
+pub fn one_line(text: CleanText, font_size: Int, width: Int) -> Text {
   join_pieces(split_text(text, width * em / font_size))
 }
-
-// Pasted text may have these, and staff can't see them.
-pub fn without_soft_hyphens(text: Str) -> Text { text.replace("\u{ad}", "") }
 
 // A word, or as much of one as stays together on a line.
 type Piece { text: Text, width: Int, follows_hyphen: Bool }
@@ -49,7 +47,7 @@ fn join_pieces(pieces: [Piece]) -> Text {
 }
 
 fn split_text(text: Str, room: Int) -> List<Piece> {
-  unicode.words(without_soft_hyphens(text)).flat_map(word => split_word(word, room))
+  unicode.words(text).flat_map(word => split_word(word, room))
 }
 
 fn split_word(word: Str, room: Int) -> List<Piece> {
@@ -174,12 +172,12 @@ test "no invisible character makes a word too wide" {
   for code in 0..0x10000 {
     c = Char.of(u32(code)) else continue
     if unicode.is_default_ignorable(c) and not unicode.is_letter(c) {
-      expect wrap("{c}ap{c}point{c}ment{c}", 21, 160).size == 1
+      expect wrap(soft_hyphens.remove("{c}ap{c}point{c}ment{c}"), 21, 160).size == 1
     }
   }
 }
 
 test "no letter is lost" (text: Text) {
-  expect wrap(text, 20, 60).join("").replace(" ", "")
+  expect wrap(soft_hyphens.remove(text), 20, 60).join("").replace(" ", "")
     == unicode.words(text).join("").replace("\u{ad}", "")
 }

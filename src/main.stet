@@ -6,6 +6,7 @@ import ./pictures
 import ./reading
 import ./saving
 import ./skipping
+import ./soft_hyphens
 import ./visit
 
 // Lays out a child's salon visit as a winding picture path.
@@ -69,8 +70,8 @@ fn draw(file: Path, settings: Draw) -> u8 {
     return io.report(1, "haircut-path: {e}")
   }
 
-  booklet =
-    pages.lay_out(settings.title else written.title, plan.path, settings.paper, settings.across)
+  title = settings.title.map(typed => soft_hyphens.remove(typed)) else written.title
+  booklet = pages.lay_out(title, plan.path, settings.paper, settings.across)
 
   saving.save(settings.out.path(), booklet) catch e { return io.report(3, "haircut-path: {e}") }
 

@@ -9,6 +9,7 @@ import ./drawing {
 import ./folding { fold }
 import ./lettering
 import ./routes { Link, includes, is_at_sign, link, links, reaches, winds }
+import ./soft_hyphens { CleanText }
 import ./visit { Part, stops_in }
 
 // The sizes are in tenths of a millimeter.
@@ -47,7 +48,7 @@ const turn_depth = 110
 const min_row_gap = 56
 const max_row_gap = 130
 
-pub fn lay_out(title: Str, path: [Part], paper: Paper, across: Across) -> Booklet {
+pub fn lay_out(title: CleanText, path: [Part], paper: Paper, across: Across) -> Booklet {
   require not path.is_empty()
 
   // The pages have one card for each step and break, in order, and no other cards.
@@ -121,7 +122,7 @@ pub fn lay_out(title: Str, path: [Part], paper: Paper, across: Across) -> Bookle
 
 // Returns the width of a page that's tall enough for the row and the title. The title wraps anew
 // each time that the page grows.
-fn width_for_row(row_height: Int, title: Str, paper: Paper, min_width: Int) -> Int {
+fn width_for_row(row_height: Int, title: CleanText, paper: Paper, min_width: Int) -> Int {
   claim result >= min_width
 
   var width = min_width
@@ -133,7 +134,7 @@ fn width_for_row(row_height: Int, title: Str, paper: Paper, min_width: Int) -> I
   }
 }
 
-fn wrap_title(title: Str, page_width: Int) -> List<Text> {
+fn wrap_title(title: CleanText, page_width: Int) -> List<Text> {
   lettering.wrap(title, title_size, page_width - side_margin)
 }
 

@@ -1,8 +1,9 @@
 // Reads a visit's file, and refuses one that has a mistake.
 import unicode
-import ./lettering { without_soft_hyphens }
+import ./lines { Statement, split_lines }
 import ./mistakes { Mistake, Problem }
 import ./pictures { Picture }
+import ./soft_hyphens { CleanText }
 import ./stand_ins { check_stand_ins, has_settled_places }
 import ./visit { Choice, Part, Stop, Visit, list_stops, max_nesting, name_key, stops_in }
 
@@ -22,35 +23,6 @@ pub fn parse(text: Str) -> Visit {
   reader.finish()
 }
 
-// Splits wherever an editor may show a new line, so that a skip can't hide in the line above it.
-// Text that's pasted from a word processor may have any of these.
-fn split_lines(text: Str) -> List<Text> {
-  plain = text.replace("\r\n", "\n")
-  unicode.split_where(plain, is_line_break).map(line => "{line}")
-}
-
-fn is_line_break(c: Char) -> Bool {
-  c is '\n' | '\r' | '\u{b}' | '\u{c}' | '\u{85}' | '\u{2028}' | '\u{2029}'
-}
-
-fn words_before_note(line: Str) -> List<Str> {
-  var words = unicode.words(line)
-  words.retain(word => not without_soft_hyphens(word).is_empty())
-  if words.find_where(word => starts_note(word)) is some(at) { words.truncate(at) }
-  words
-}
-
-// The # of a number, as in "a #2 guard", doesn't start one.
-fn starts_note(word: Str) -> Bool {
-  visible = without_soft_hyphens(word)
-  visible.starts_with("#") and visible.get(1) is not some('0'..='9')
-}
-
-fn is_commented_step(comment: Str) -> Bool {
-  words = words_before_note(unicode.trim_where(comment, c => c == '#' or c.is_space()))
-  words.first()?.lower_ascii() == "step" and words.any(word => word.has(':'))
-}
-
 // A choice whose "end" hasn't been read. `before` is the path that leads up to it.
 type OpenChoice { before: List<Part>, choice: Choice }
 
@@ -59,7 +31,7 @@ type OpenChoice { before: List<Part>, choice: Choice }
 type Above = no_step_yet | step(place: Text) | commented_step | other_line
 
 type Reader {
-  title: Text? = none,
+  title: CleanText? = none,
   skips: List<Text> = [],
   names: Set<Text> = Set(),
   step_names: Set<Text> = Set(),
@@ -70,16 +42,16 @@ type Reader {
 }
 
 fn Reader.read_line(edit self, line_number: Int, line: Str) {
-  visible = without_soft_hyphens(line)
-  if unicode.trim(visible).starts_with("#") {
-    if is_commented_step(visible) { @move_past(:commented_step) }
-    return
+  match lines.classify(line) {
+    :statement(statement) => @read_statement(line_number, statement)
+    :commented_step => @move_past(:commented_step)
+    :ignored => {}
   }
+}
 
-  words = words_before_note(line)
-  [first, ..] = words else return
-  keyword = first.lower_ascii()
-  rest = words[1..].join(" ")
+fn Reader.read_statement(edit self, line_number: Int, statement: Statement) {
+  keyword = statement.keyword.lower_ascii()
+  rest = statement.rest
   above = @above
   @move_past(:other_line)
   match keyword {
@@ -87,23 +59,23 @@ fn Reader.read_line(edit self, line_number: Int, line: Str) {
     "choice" | "or" | "end" if not rest.is_empty() => fail Problem.unexpected_words(keyword)
     "title" | "skip" | "step" | "instead" | "break" if rest.is_empty() => fail Problem.missing_words
     "title" if @title is not none => fail Problem.second_title
-    "title" => @title = rest
+    "title" => @title = statement.clean_rest
     "skip" => @skips.append(unicode.words(rest.replace(",", " ")).map(name => name_key(name)))
-    "step" => @read_step(line_number, rest, replaces: none)
+    "step" => @read_step(line_number, statement, replaces: none)
     "instead" => match above {
-      :step(place) => @read_step(line_number, rest, replaces: place)
+      :step(place) => @read_step(line_number, statement, replaces: place)
       :commented_step => fail Problem.step_commented_out
       :no_step_yet | :other_line => fail Problem.stray_stand_in
     }
     "break" => {
-      stop = @read_stop(line_number, rest, usual_picture: :pause)
+      stop = @read_stop(line_number, statement, usual_picture: :pause)
       if stop.is_essential { fail Problem.misplaced_essential }
       @path.push(:pause(stop))
     }
     "choice" => @begin_choice(line_number, is_essential: false)
     "or" => @end_option(keyword)
     "end" => @end_choice()
-    else => fail Problem.unknown_keyword(first)
+    else => fail Problem.unknown_keyword(statement.keyword)
   }
 }
 
@@ -113,19 +85,24 @@ fn Reader.move_past(edit self, take line: Above) {
   if @above is not :no_step_yet { @above = line }
 }
 
-fn Reader.read_step(edit self, line_number: Int, text: Str, replaces: Text?) {
-  stop = Stop { ..@read_stop(line_number, text, usual_picture: none), replaces }
+fn Reader.read_step(edit self, line_number: Int, statement: Statement, replaces: Text?) {
+  stop = Stop { ..@read_stop(line_number, statement, usual_picture: none), replaces }
   if stop.is_essential and replaces is not none { fail Problem.misplaced_essential }
   @step_names.add(stop.name)
   @above = :step(stop.place())
   @path.push(:step(stop))
 }
 
-// Reads text such as "dry, picture towel, needs wash: We pat my hair dry". A stop that names no
-// picture gets the one with its own name, or else the usual one.
-fn Reader.read_stop(edit self, line_number: Int, text: Str, usual_picture: Picture?) -> Stop {
-  (heading, some(written)) = text.cut(':') else fail Problem.missing_words
-  words = without_soft_hyphens(written)
+// Reads a line such as "step dry, picture towel, needs wash: We pat my hair dry". A stop that names
+// no picture gets the one with its own name, or else the usual one.
+fn Reader.read_stop(
+  edit self,
+  line_number: Int,
+  statement: Statement,
+  usual_picture: Picture?,
+) -> Stop {
+  heading = statement.rest.cut(':').0
+  words = statement.clean_rest.cut(':').1 else fail Problem.missing_words
   if words.is_blank() { fail Problem.missing_words }
 
   fields = heading.split(',').map(field => name_key(field))

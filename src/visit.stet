@@ -3,13 +3,14 @@ part proofs/visit
 
 import unicode
 import ./pictures { Picture }
+import ./soft_hyphens { CleanText }
 
 // A step or a break. A stand-in is a step too, and follows the one that it replaces.
 pub data Stop {
   line_number: Int,
   name: Text,
   picture: Picture,
-  words: Text,
+  words: CleanText,
   needs: List<Text>,  // These are the names of the steps that it depends on.
   replaces: Text? = none,
   is_essential: Bool = false,
@@ -24,7 +25,7 @@ pub type Part = step(Stop) | pause(Stop) | choice(Choice)
 
 pub data Choice { line_number: Int, is_essential: Bool = false, options: List<List<Part>> }
 
-pub data Visit { title: Text, path: List<Part>, skips: List<Text> }
+pub data Visit { title: CleanText, path: List<Part>, skips: List<Text> }
 
 pub fn list_stops(path: [Part]) -> List<Stop> {
   claim result == stops_in(path)
