@@ -28,7 +28,7 @@ pub const card_padding = 10
 pub data Card { at: Point, kind: CardKind, stop: Stop, lines: List<Text> }
 
 pub fn Card.new(kind: CardKind, stop: Stop) -> Card {
-  lines = lettering.wrap(stop.words, kind.font_size, kind.width - 2 * card_padding)
+  lines = lettering.wrap(stop.words, kind.font_size, kind.width - 2 * card_padding).lines
   Card { at: Point { x: 0, y: 0 }, kind, stop, lines }
 }
 

@@ -4,29 +4,29 @@ import unicode
 import ./folding { fold }
 import ./soft_hyphens { CleanText }
 
+// `one_line` is the lines joined up again, with no space where a word was broken after a hyphen.
+pub data Wrapped { lines: List<Text>, one_line: Text }
+
 // Breaks the text into lines at its spaces. A word that's wider than a whole line is broken too,
 // after a hyphen if it can be.
-pub fn wrap(text: CleanText, font_size: Int, width: Int) -> List<Text> {
+pub fn wrap(text: CleanText, font_size: Int, width: Int) -> Wrapped {
   room = width * em / font_size
-  space = letter_width(" ")
-  var lines = List<List<Piece>>(), used = 0
-  for piece in split_text(text, room) {
-    gap = if piece.follows_hyphen { 0 } else { space }
-    if lines.is_empty() or used + gap + piece.width > room {
+  space_width = letter_width(" ")
+  var lines = List<Text>(), one_line = "", used = 0
+  for at, piece in unicode.words(text).flat_map(word => split_word(word, room)) {
+    (gap, gap_width) = if at == 0 or piece.follows_hyphen { ("", 0) } else { (" ", space_width) }
+    added = gap + piece.text
+    one_line.add(added)
+    if at == 0 or used + gap_width + piece.width > room {
       used = piece.width
-      lines.push([piece])
+      lines.push(piece.text)
     } else {
-      used += gap + piece.width
-      lines[lines.size - 1].push(piece)
+      used += gap_width + piece.width
+      lines[lines.size - 1].add(added)
     }
   }
 
-  lines.map(line => join_pieces(line))
-}
-
-// Returns the lines of `wrap` as one, with no space where a word was broken after a hyphen.
-pub fn one_line(text: CleanText, font_size: Int, width: Int) -> Text {
-  join_pieces(split_text(text, width * em / font_size))
+  Wrapped { lines, one_line }
 }
 
 // A word, or as much of one as stays together on a line.
@@ -34,20 +34,6 @@ type Piece { text: Text, width: Int, follows_hyphen: Bool }
 
 fn Piece.new(text: Str, follows_hyphen: Bool) -> Piece {
   Piece { text, width: text_width(text), follows_hyphen }
-}
-
-fn join_pieces(pieces: [Piece]) -> Text {
-  var line = ""
-  for at, piece in pieces {
-    if at > 0 and not piece.follows_hyphen { line.add(" ") }
-    line.add(piece.text)
-  }
-
-  line
-}
-
-fn split_text(text: Str, room: Int) -> List<Piece> {
-  unicode.words(text).flat_map(word => split_word(word, room))
 }
 
 fn split_word(word: Str, room: Int) -> List<Piece> {
@@ -145,14 +131,18 @@ const widths: List<(Int, Text)> = [
 ]
 
 test "lines break at spaces" {
-  expect wrap("I put on  the cape", 20, 160) == ["I put on the", "cape"]
-  expect wrap("I put on the cape", 20, 200) == ["I put on the cape"]
+  expect wrap("I put on  the cape", 20, 160).lines == ["I put on the", "cape"]
+  expect wrap("I put on the cape", 20, 200).lines == ["I put on the cape"]
 }
 
 test "a word that's too wide is broken, but never inside a letter" {
-  expect wrap("a Mmmmmmmm b", 20, 100) == ["a", "Mmmmm", "mmm b"]
-  expect wrap("e\u{301}e\u{301}e\u{301}", 20, 25) == ["e\u{301}e\u{301}", "e\u{301}"]
-  expect wrap("髪を切ります", 20, 80) == ["髪を切", "ります"]
+  expect wrap("a Mmmmmmmm b", 20, 100).lines == ["a", "Mmmmm", "mmm b"]
+  expect wrap("e\u{301}e\u{301}e\u{301}", 20, 25).lines == ["e\u{301}e\u{301}", "e\u{301}"]
+  expect wrap("髪を切ります", 20, 80).lines == ["髪を切", "ります"]
+}
+
+test "on one line, a word only has a space where it was cut between letters" {
+  expect wrap("a  noise-cancelling Mmmmmmmm", 20, 100).one_line == "a noise-cancelling Mmmmm mmm"
 }
 
 test "at any width, a word is broken no more than it has to be" {
@@ -160,10 +150,10 @@ test "at any width, a word is broken no more than it has to be" {
     each(["noise", "cancelling"], ["Mmmm", "Wwww"], ["", "wide"], ["wide", ""], ["a", "Mmmmmmm"])
   word = [parts[0], parts[1], parts[0]].join(each("-", "\u{2010}", "\u{2011}"))
   for width in 20..300 {
-    lines = wrap("I {word} a", 20, width)
+    lines = wrap("I {word} a", 20, width).lines
     expect lines.all(line => "I {word} a".contains(line))
     for whole in [word, parts[0], parts[1]] {
-      if wrap(whole, 20, width).size == 1 { expect lines.any(line => line.contains(whole)) }
+      if wrap(whole, 20, width).lines.size == 1 { expect lines.any(line => line.contains(whole)) }
     }
   }
 }
@@ -172,12 +162,12 @@ test "no invisible character makes a word too wide" {
   for code in 0..0x10000 {
     c = Char.of(u32(code)) else continue
     if unicode.is_default_ignorable(c) and not unicode.is_letter(c) {
-      expect wrap(soft_hyphens.remove("{c}ap{c}point{c}ment{c}"), 21, 160).size == 1
+      expect wrap(soft_hyphens.remove("{c}ap{c}point{c}ment{c}"), 21, 160).lines.size == 1
     }
   }
 }
 
 test "no letter is lost" (text: Text) {
-  expect wrap(soft_hyphens.remove(text), 20, 60).join("").replace(" ", "")
+  expect wrap(soft_hyphens.remove(text), 20, 60).lines.join("").replace(" ", "")
     == unicode.words(text).join("").replace("\u{ad}", "")
 }

@@ -7,7 +7,7 @@ import ./drawing {
   CardKind, Drawing, Heading, Point, Sign, Spot, bent_twice, point, sign_radius, spot, straight,
 }
 import ./folding { fold }
-import ./lettering
+import ./lettering { Wrapped }
 import ./routes { Link, includes, is_at_sign, link, links, reaches, winds }
 import ./soft_hyphens { CleanText }
 import ./visit { Part, stops_in }
@@ -30,8 +30,7 @@ pub data Booklet {
   width: Int,
   height: Int,
   percent: Int,
-  title: List<Text>,
-  name: Text,  // This is the title on one line, as a browser's tab shows it.
+  title: Wrapped,
   pages: List<Drawing>,
   // For each page, these are the parts of the path in each of its rows.
   rows: ProofOnly<List<List<List<Part>>>>,
@@ -78,8 +77,8 @@ pub fn lay_out(title: CleanText, path: [Part], paper: Paper, across: Across) -> 
 
   width = width_for_row(above + below, title, paper, width)
   height = width * paper.height / paper.width
-  title_lines = wrap_title(title, width)
-  top = top_below(title_lines)
+  wrapped_title = wrap_title(title, width)
+  top = top_below(wrapped_title)
 
   row_room = width - 2 * side_margin
   folded = fold(parts, row_room, min_gap, block => block.width)
@@ -113,8 +112,7 @@ pub fn lay_out(title: CleanText, path: [Part], paper: Paper, across: Across) -> 
     width,
     height,
     percent: 100 * usual_width / width,
-    title: title_lines,
-    name: lettering.one_line(title, title_size, width - side_margin),
+    title: wrapped_title,
     pages,
     rows: proof_only(sheet_rows),
   }
@@ -134,12 +132,12 @@ fn width_for_row(row_height: Int, title: CleanText, paper: Paper, min_width: Int
   }
 }
 
-fn wrap_title(title: CleanText, page_width: Int) -> List<Text> {
+fn wrap_title(title: CleanText, page_width: Int) -> Wrapped {
   lettering.wrap(title, title_size, page_width - side_margin)
 }
 
 // Returns how far down the page the rows may begin.
-fn top_below(title_lines: [Text]) -> Int { title_top + title_lines.size * title_line_height + 40 }
+fn top_below(title: Wrapped) -> Int { title_top + title.lines.size * title_line_height + 40 }
 
 // Says whether the page at index `at` leads through its rows, between the right signs.
 spec fn is_linked(page: Drawing, rows: [List<Part>], at: Int, page_count: Int) -> Bool {

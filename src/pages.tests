@@ -46,7 +46,7 @@ test "a choice that's longer than a row shrinks the page, and stays in one row" 
 
 test "a title has the whole width of a page that was shrunk" {
   path = reading.parse("choice\n{steps("a", 2)}or\n{steps("b", 1)}end").path
-  expect lay_out("Haarschneidemaschine", path, :a3, 1).title == ["Haarschneidemaschine"]
+  expect lay_out("Haarschneidemaschine", path, :a3, 1).title.lines == ["Haarschneidemaschine"]
 }
 
 test "a choice that's taller than a page shrinks it too" {

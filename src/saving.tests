@@ -64,7 +64,7 @@ test "a save that succeeds leaves its own pages and nothing else, however earlie
     for booklet in booklets {
       save("out", booklet) catch _ { continue }
       expect Fs.files.size == booklet.pages.size
-      expect pages_with(booklet.title[0]) == booklet.pages.size
+      expect pages_with(booklet.title.lines[0]) == booklet.pages.size
     }
   }))
 }

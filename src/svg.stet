@@ -26,13 +26,13 @@ pub fn page(booklet: Booklet, number: Int) -> Text {
   drawn = booklet.pages[number - 1]
   middle = booklet.width / 2
   title_at = point(middle, pages.title_top)
-  title = text_lines(booklet.title, title_at, pages.title_size, pages.title_line_height)
+  title = text_lines(booklet.title.lines, title_at, pages.title_size, pages.title_line_height)
   footer_at = point(middle, booklet.height - pages.footer_height + 24)
   footer = text_lines(["Page {number} of {booklet.pages.size}"], footer_at, 22, 26)
 
   whole: Html = """
     <svg xmlns="http://www.w3.org/2000/svg" width="{millimeters(booklet.paper.width)}" height="{millimeters(booklet.paper.height)}" viewBox="0 0 {booklet.width} {booklet.height}" font-family="Arial, Helvetica, sans-serif" font-weight="bold" text-anchor="middle" fill="{ink}">
-    <title>{booklet.name}</title>
+    <title>{booklet.title.one_line}</title>
     <rect width="{booklet.width}" height="{booklet.height}" fill="#fff"/>
     {title}
     {RoadStyle.all.map(style => roads(drawn.roads.filter(road => style_of(road) == style), style))}
@@ -203,7 +203,7 @@ fn sign(kind: Sign, at: Point) -> Html {
     :choose => ("I choose", "#dcd0f0")
   }
 
-  lines = lettering.wrap(words, 20, 74)
+  lines = lettering.wrap(words, 20, 74).lines
   """
     <g><circle class="sign" cx="{at.x}" cy="{at.y}" r="{sign_radius}" fill="{fill}" stroke="{ink}" stroke-width="3.5"/>
     {text_lines(lines, point(at.x, at.y - lines.size * 22 / 2 - 2), 20, 22)}</g>

@@ -140,7 +140,7 @@ test "no letter is taken to be much wider than it is" {
   for letter in arial.letters() {
     if letter == ' ' { continue }
     word = "{letter}".repeat(10)
-    expect lettering.wrap(word, 20, arial.width(word, 20) * 10 / 9) == [word]
+    expect lettering.wrap(word, 20, arial.width(word, 20) * 10 / 9).lines == [word]
   }
 }
 
