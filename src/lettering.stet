@@ -36,6 +36,7 @@ fn Piece.new(text: Str, follows_hyphen: Bool) -> Piece {
   Piece { text, width: text_width(text), follows_hyphen }
 }
 
+// A word that fits stays whole. A wider one is split after each of its hyphens.
 fn split_word(word: Str, room: Int) -> List<Piece> {
   whole = Piece(word, follows_hyphen: false)
   if whole.width <= room { return [whole] }
@@ -44,7 +45,7 @@ fn split_word(word: Str, room: Int) -> List<Piece> {
   var pieces = List<Piece>(), start = 0
   for end in 1..=letters.size {
     if end < letters.size and not is_hyphen(letters[end - 1]) { continue }
-    for at, run in fold(letters[start..end], room, 0, letter => room_needed(letter)) {
+    for at, run in cut_to_fit(letters[start..end], room) {
       pieces.push(Piece(run.join(""), follows_hyphen: start > 0 and at == 0))
     }
 
@@ -54,11 +55,15 @@ fn split_word(word: Str, room: Int) -> List<Piece> {
   pieces
 }
 
-// A part that fits isn't cut to make room for what can't be seen, or for its hyphen, which is
-// narrow enough for the margins.
-fn room_needed(letter: Str) -> Int {
-  if is_invisible(letter) or is_hyphen(letter) { 0 } else { letter_width(letter) }
+// Cuts a part of a word between letters, if it's too wide even without those that may overhang.
+// They still count in a Piece's width, so a piece can be wider than `room`, and then it gets a line
+// to itself.
+fn cut_to_fit(part: [Str], room: Int) -> List<List<Str>> {
+  fold(part, room, 0, letter => if may_overhang(letter) { 0 } else { letter_width(letter) })
 }
+
+// A hyphen is narrow enough for the margin.
+fn may_overhang(letter: Str) -> Bool { is_invisible(letter) or is_hyphen(letter) }
 
 // Hangul's fillers are blank too, but they're letters, and take room.
 fn is_invisible(letter: Str) -> Bool {
@@ -75,6 +80,7 @@ fn text_width(text: Str) -> Int {
   unicode.graphemes(text).list().sum(letter => letter_width(letter))
 }
 
+// An invisible character gets a guessed width like any other, so it can make a line end early.
 fn letter_width(letter: Str) -> Int {
   if unicode.display_width(letter) > 1 { return emoji_width }
 
