@@ -4,6 +4,7 @@ import io
 import ./pages { Across, Paper }
 import ./pictures
 import ./reading
+import ./reporting
 import ./saving
 import ./skipping
 import ./soft_hyphens
@@ -75,7 +76,7 @@ fn draw(file: Path, settings: Draw) -> u8 {
 
   saving.save(settings.out.path(), booklet) catch e { return io.report(3, "haircut-path: {e}") }
 
-  var report = skipping.explain(written.path, skips, plan)
+  var report = reporting.explain(written.path, skips, plan)
   if booklet.percent < 100 {
     report.push("Drawn at {booklet.percent}% of the usual size, to fit the largest part on a page.")
   }

@@ -191,39 +191,6 @@ pub fn plan(path: [Part], skips: [Text], picks: [Text]) -> Plan {
   Plan { path: kept, skipped, untried, unpicked }
 }
 
-// Returns a line for each stand-in that's drawn, and for each stop that was tried and left out.
-// The stand-ins of an option that wasn't picked get none.
-pub fn explain(path: [Part], skips: [Text], made: Plan) -> List<Text> {
-  shown = Set.of(list_stops(made.path).map(stop => stop.name))
-  var report = List<Text>()
-  for stop in list_stops(path) {
-    if shown.has(stop.name) {
-      if stop.replaces is some(step) { report.push("Drew {stop.name} in place of {step}.") }
-    } else if made.unpicked.has(stop.name) {
-      if stop.replaces is none {
-        report.push("Left out {stop.name}, which is in an option that wasn't picked.")
-      }
-    } else if not made.untried.has(stop.name) {
-      report.push("Left out {stop.name}, which {why_left_out(stop, skips, made.skipped)}.")
-    }
-  }
-
-  report
-}
-
-fn why_left_out(stop: Stop, skips: [Text], skipped: Set<Text>) -> Text {
-  missing = stop.needs.filter(need => skipped.has(need))
-  if skips.has(stop.name) {
-    "is skipped"
-  } else if skips.has(stop.picture.name) {
-    "shows the skipped picture {stop.picture.name}"
-  } else if not missing.is_empty() {
-    "needs {missing.join(" and ")}"
-  } else {
-    "is in an option that has no step left"
-  }
-}
-
 // Returns a Plan's `skipped` and `untried`.
 fn find_skipped(stops: [Stop], skips: [Text], unpicked: Set<Text>) -> (Set<Text>, Set<Text>) {
   claim follows_rules(result.0, result.1, stops, skips, unpicked)

@@ -1,4 +1,5 @@
 import ./reading
+import ./reporting
 
 const salon = """
   step cape: .
@@ -32,6 +33,11 @@ fn outline(path: [Part]) -> Text {
 
 fn skip(text: Str, skips: [Text], picks: [Text] = []) -> Text {
   outline(plan(reading.parse(text).path, skips, picks).path)
+}
+
+fn report(text: Str, skips: [Text], picks: [Text] = []) -> List<Text> {
+  path = reading.parse(text).path
+  reporting.explain(path, skips, plan(path, skips, picks))
 }
 
 test "with nothing skipped, the path is as it was written" {
@@ -75,9 +81,7 @@ test "a skip that matches nothing is refused, and so is an empty visit" {
 }
 
 test "staff are told why each stop was left out" {
-  path = reading.parse(salon).path
-  skips: List<Text> = ["wash", "clippers", "cape"]
-  expect explain(path, skips, plan(path, skips, [])) == [
+  expect report(salon, ["wash", "clippers", "cape"]) == [
     "Left out cape, which is skipped.",
     "Left out wash, which is skipped.",
     "Left out shampoo, which needs wash.",
@@ -100,11 +104,6 @@ const drying = """
   step brush, needs dryer: .
   step comb: .
   """
-
-fn report(text: Str, skips: [Text], picks: [Text] = []) -> List<Text> {
-  path = reading.parse(text).path
-  explain(path, skips, plan(path, skips, picks))
-}
 
 test "a place goes to its step, or else to the first stand-in that isn't ruled out" {
   expect skip(drying, []) == "chair dryer brush comb"

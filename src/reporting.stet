@@ -1,0 +1,34 @@
+// Tells staff what a plan left out and why, and which stand-ins it drew.
+import ./skipping { Plan }
+import ./visit { Part, Stop, list_stops }
+
+// `path` is the one that was written, and the lines are in its order.
+pub fn explain(path: [Part], skips: [Text], plan: Plan) -> List<Text> {
+  shown = Set.of(list_stops(plan.path).map(stop => stop.name))
+  var report = List<Text>()
+  for stop in list_stops(path) {
+    if shown.has(stop.name) {
+      if stop.replaces is some(step) { report.push("Drew {stop.name} in place of {step}.") }
+    } else if why_left_out(stop, skips, plan) is some(reason) {
+      report.push("Left out {stop.name}, which {reason}.")
+    }
+  }
+
+  report
+}
+
+// Returns the first reason that applies, or none for a stand-in whose turn never came.
+fn why_left_out(stop: Stop, skips: [Text], plan: Plan) -> Text? {
+  if plan.unpicked.has(stop.name) {
+    return if stop.replaces is none { "is in an option that wasn't picked" } else { none }
+  }
+
+  if plan.untried.has(stop.name) { return none }
+  if skips.has(stop.name) { return "is skipped" }
+  if skips.has(stop.picture.name) { return "shows the skipped picture {stop.picture.name}" }
+
+  missing = stop.needs.filter(need => plan.skipped.has(need))
+  if not missing.is_empty() { return "needs {missing.join(" and ")}" }
+
+  "is in an option that has no step left"
+}
