@@ -2,22 +2,19 @@
 part proofs/skipping
 
 import system
+import ./essentials { Loss, find_loss, losses_in }
 import ./needs { is_within }
 import ./picking { are_good, holds, is_unpicked, passes_over, settles }
+import ./pruning { has_real_choices, has_step_left, is_open, is_pruned, lines_in, lines_left_in }
 import ./stand_ins { is_well_formed }
 import ./visit {
-  Choice, Part, Stop, all_steps, all_stops, list_stops, parts_in, parts_of, steps_in, steps_of,
-  stops_in, stops_of,
+  Choice, Part, Stop, list_stops, parts_in, parts_of, steps_in, steps_of, stops_in, stops_of,
 }
 
 // `path` is all that the rest of the program gets, so it can't draw what was left out.
 // `skipped` includes `untried`, the stand-ins whose place was filled before their turn came, and
 // `unpicked`, the stops in options that weren't picked.
 pub data Plan { path: List<Part>, skipped: Set<Text>, untried: Set<Text>, unpicked: Set<Text> }
-
-// An essential step or choice that has nothing left.
-pub data Loss { line_number: Int, kind: LossKind }
-pub type LossKind = step | choice
 
 pub type Refusal = unknown_skip(Text) | lost_essential(Loss) | no_steps
 
@@ -171,14 +168,14 @@ pub fn plan(path: [Part], skips: [Text], picks: [Text]) -> Plan {
     lines_left_in(path, skipped) == lines_in(path)
   } by {
     prove is_closed(Set<Text>(), stops, skips, unpicked)
-    nothing_struck_out(path, skipped)
+    pruning.nothing_struck_out(path, skipped)
   }
 
-  kept = without(path, skipped)
+  kept = pruning.without(path, skipped)
   filled = Set.of(list_stops(kept).map(stop => stop.place()))
   prove is_left(kept, filled, path, skips, picks)
   if find_loss(path, filled) is some(loss) { fail Refusal.lost_essential(loss) }
-  if not has_step(kept) { fail Refusal.no_steps }
+  if not pruning.has_step(kept) { fail Refusal.no_steps }
 
   prove every part in parts_in(path) {
     every pick in picks { not (settles(pick, part) and is_open(part, skipped)) }
@@ -186,7 +183,7 @@ pub fn plan(path: [Part], skips: [Text], picks: [Text]) -> Plan {
     settled_is_shut(part, pick, path, skipped)
   }
 
-  proof no_part_lost(path, filled)
+  proof essentials.no_part_lost(path, filled)
   proof if is_well_formed(stops) { one_for_each_place(stops, skips, unpicked, skipped, untried) }
   Plan { path: kept, skipped, untried, unpicked }
 }
@@ -244,124 +241,4 @@ fn find_untried(stops: [Stop], ruled_out: Set<Text>) -> Set<Text> {
   }
 
   untried
-}
-
-// Returns the first essential step or choice that has none of its places filled.
-fn find_loss(path: [Part], filled: Set<Text>) -> Loss? {
-  claim result == losses_in(path, filled).first()
-
-  for part in path {
-    match part {
-      :step(Stop { line_number, is_essential, .. }) => {
-        if is_essential and not is_filled(part, filled) { return Loss { line_number, kind: :step } }
-      }
-      :pause(_) => {}
-      :choice(Choice { line_number, is_essential, options }) => {
-        if is_essential and not is_filled(part, filled) {
-          return Loss { line_number, kind: :choice }
-        }
-
-        for option in options {
-          if find_loss(option, filled) is some(loss) { return loss }
-        }
-      }
-    }
-  }
-
-  none
-}
-
-fn is_filled(part: Part, filled: Set<Text>) -> Bool {
-  claim result == any step in steps_of(part) { filled.has(step.place()) }
-
-  match part {
-    :step(stop) => filled.has(stop.place())
-    :pause(_) => false
-    :choice(Choice { options, .. }) => {
-      for at, option in options {
-        invariant every step in all_steps(options[..at]) { not filled.has(step.place()) }
-
-        for index, inner in option {
-          invariant every step in steps_in(option[..index]) { not filled.has(step.place()) }
-
-          if is_filled(inner, filled) { return true }
-        }
-      }
-
-      false
-    }
-  }
-}
-
-fn without(path: [Part], skipped: Set<Text>) -> List<Part> {
-  claim is_pruned(result, path, skipped)
-  claim lines_in(result) == lines_left_in(path, skipped)
-  claim has_real_choices(result)
-  claim has_open_choices(result, parts_in(path), skipped)
-  claim every part in path {
-    if part is :pause(stop) and not skipped.has(stop.name) { result.has(part) }
-  }
-
-  var kept = List<Part>()
-  for at, part in path {
-    // The prover finds this by itself, but it shows a reader what `pruned_joins` is for.
-    invariant is_pruned(kept, path[..at], skipped)
-    invariant lines_in(kept) == lines_left_in(path[..at], skipped)
-    invariant has_real_choices(kept)
-    invariant has_open_choices(kept, parts_in(path), skipped)
-
-    more: List<Part> = match part {
-      :step(stop) | :pause(stop) => if skipped.has(stop.name) { [] } else { [part] }
-      :choice(choice) => choice_without(choice, skipped)
-    }
-
-    proof pruned_joins(kept, path[..at], more, [part], skipped)
-    kept.append(more)
-  }
-
-  kept
-}
-
-// An option with no step left is dropped, along with its breaks. If that leaves just one option,
-// there's nothing to choose, so it becomes part of the path.
-fn choice_without(choice: Choice, skipped: Set<Text>) -> List<Part> {
-  claim steps_in(result) == all_steps(choice.options).filter(step => not skipped.has(step.name))
-  claim every stop in stops_in(result) {
-    all_stops(choice.options).has(stop) and not skipped.has(stop.name)
-  }
-
-  claim lines_in(result) == choice_lines_left(choice.options, skipped)
-  claim has_real_choices(result)
-  claim has_open_choices(result, parts_of(:choice(choice)), skipped)
-
-  Choice { line_number, is_essential, options } = choice
-  var left = List<List<Part>>()
-  for at, option in options {
-    invariant left.size == options[..at].count(done => has_step_left(done, skipped))
-    invariant option_lines(left) == option_lines_left(options[..at], [:option], skipped)
-    invariant left.flat_map(done => lines_in(done)) == option_lines_left(options[..at], [], skipped)
-    invariant every done in left { not steps_in(done).is_empty() and has_real_choices(done) }
-    invariant every done in left { has_open_choices(done, parts_of(:choice(choice)), skipped) }
-    invariant all_steps(left) == all_steps(options[..at]).filter(step => not skipped.has(step.name))
-    invariant every stop in all_stops(left) {
-      all_stops(options[..at]).has(stop) and not skipped.has(stop.name)
-    }
-
-    kept = without(option, skipped)
-    if has_step(kept) { left.push(kept) }
-  }
-
-  match left {
-    [] => []
-    [only] => only
-    else => [:choice(Choice { line_number, is_essential, options: left })]
-  }
-}
-
-// Every option has a step, so a choice counts as one.
-fn has_step(path: [Part]) -> Bool {
-  proved require has_real_choices(path)
-  claim result == not steps_in(path).is_empty()
-
-  path.any(part => part is not :pause(_))
 }

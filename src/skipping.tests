@@ -143,7 +143,13 @@ test "staff are told of each stand-in that was tried, and of no other" {
   ]
 }
 
-fn expect_lost(text: Str, skips: [Text], line_number: Int, kind: LossKind, picks: [Text] = []) {
+fn expect_lost(
+  text: Str,
+  skips: [Text],
+  line_number: Int,
+  kind: essentials.LossKind,
+  picks: [Text] = [],
+) {
   _ = skip(text, skips, picks) catch Refusal(refusal) {
     expect refusal == :lost_essential(Loss { line_number, kind })
     return

@@ -104,127 +104,7 @@ spec fn is_left(
     }
 }
 
-spec fn has_step_left(path: [Part], skipped: Set<Text>) -> Bool {
-  any step in steps_in(path) { not skipped.has(step.name) }
-}
-
 spec fn places_in(path: [Part]) -> List<Text> { stops_in(path).map(stop => stop.place()) }
-
-spec fn losses_in(path: [Part], filled: Set<Text>) -> List<Loss> {
-  path.flat_map(part => own_loss(part, filled) + inner_losses(part, filled))
-}
-
-spec fn inner_losses(part: Part, filled: Set<Text>) -> List<Loss> {
-  :choice(choice) = part else return []
-  choice.options.flat_map(option => losses_in(option, filled))
-}
-
-spec fn own_loss(part: Part, filled: Set<Text>) -> List<Loss> {
-  if any step in steps_of(part) { filled.has(step.place()) } { return [] }
-  match part {
-    :step(Stop { line_number, is_essential: true, .. }) => [Loss { line_number, kind: :step }]
-    :choice(Choice { line_number, is_essential: true, .. }) => [Loss { line_number, kind: :choice }]
-    else => []
-  }
-}
-
-spec fn has_real_choices(path: [Part]) -> Bool {
-  every part in path {
-    if part is :choice(Choice { options, .. }) {
-      options.size >= 2
-        and every option in options { not steps_in(option).is_empty() and has_real_choices(option) }
-    }
-  }
-}
-
-// Says whether `part` is a choice, and two of its options have a step left.
-spec fn is_open(part: Part, skipped: Set<Text>) -> Bool {
-  part is :choice(choice) and choice.options.count(option => has_step_left(option, skipped)) >= 2
-}
-
-// Says whether each choice in `kept` has the line number of an open one in `written`.
-spec fn has_open_choices(kept: [Part], written: [Part], skipped: Set<Text>) -> Bool {
-  every offered in parts_in(kept) {
-    if offered is :choice(Choice { line_number, .. }) {
-      any part in written {
-        part is :choice(choice) and choice.line_number == line_number and is_open(part, skipped)
-      }
-    }
-  }
-}
-
-// A path is written out as these, much as in its file, so two paths with the same lines look alike.
-spec type Line = step(Stop) | pause(Stop) | choice | option | end
-
-spec fn lines_in(path: [Part]) -> List<Line> { path.flat_map(part => lines_of(part)) }
-
-spec fn lines_of(part: Part) -> List<Line> {
-  match part {
-    :step(stop) => [:step(stop)]
-    :pause(stop) => [:pause(stop)]
-    :choice(Choice { options, .. }) => [Line.choice] + option_lines(options) + [Line.end]
-  }
-}
-
-spec fn option_lines(options: [List<Part>]) -> List<Line> {
-  options.flat_map(option => [Line.option] + lines_in(option))
-}
-
-// These are the lines that should be left once the stops in `skipped` are struck out.
-spec fn lines_left_in(path: [Part], skipped: Set<Text>) -> List<Line> {
-  path.flat_map(part => lines_left_of(part, skipped))
-}
-
-spec fn lines_left_of(part: Part, skipped: Set<Text>) -> List<Line> {
-  match part {
-    :step(stop) | :pause(stop) => if skipped.has(stop.name) { [] } else { lines_of(part) }
-    :choice(Choice { options, .. }) => choice_lines_left(options, skipped)
-  }
-}
-
-// A choice stays a choice while two of its options have a step left.
-spec fn choice_lines_left(options: [List<Part>], skipped: Set<Text>) -> List<Line> {
-  if options.count(option => has_step_left(option, skipped)) >= 2 {
-    [Line.choice] + option_lines_left(options, [:option], skipped) + [Line.end]
-  } else {
-    option_lines_left(options, [], skipped)
-  }
-}
-
-spec fn option_lines_left(
-  options: [List<Part>],
-  heading: [Line],
-  skipped: Set<Text>,
-) -> List<Line> {
-  options.flat_map(option => {
-    if has_step_left(option, skipped) { heading + lines_left_in(option, skipped) } else { [] }
-  })
-}
-
-spec fn is_pruned(kept: [Part], path: [Part], skipped: Set<Text>) -> Bool {
-  steps_in(kept) == steps_in(path).filter(step => not skipped.has(step.name))
-    and every stop in stops_in(kept) { stops_in(path).has(stop) and not skipped.has(stop.name) }
-}
-
-proof fn pruned_joins(kept: [Part], path: [Part], more: [Part], rest: [Part], skipped: Set<Text>) {
-  require is_pruned(kept, path, skipped), is_pruned(more, rest, skipped)
-  claim is_pruned(kept + more, path + rest, skipped)
-}
-
-proof fn nothing_struck_out(path: [Part], skipped: Set<Text>) {
-  require has_real_choices(path), every name: Text { not skipped.has(name) }
-  claim lines_left_in(path, skipped) == lines_in(path)
-
-  prove every part in path { lines_left_of(part, skipped) == lines_of(part) } by {
-    if part is :choice(Choice { options, .. }) {
-      prove every option in options { lines_left_in(option, skipped) == lines_in(option) } by {
-        nothing_struck_out(option, skipped)
-      }
-
-      prove every option in options { has_step_left(option, skipped) }
-    }
-  }
-}
 
 // Leaving out what depends on the untried stand-ins doesn't empty the place of any stand-in.
 proof fn places_stay_filled(
@@ -270,23 +150,6 @@ proof fn one_for_each_place(
 
   claim every stop in stops {
     is_ruled_out(stop, skipped, skips, unpicked) or is_place_taken(stop, stops, skipped)
-  }
-}
-
-proof fn no_part_lost(path: [Part], filled: Set<Text>) {
-  require losses_in(path, filled).is_empty()
-  claim every part in parts_in(path) { own_loss(part, filled).is_empty() }
-
-  prove every part in path {
-    every inner in parts_of(part) { own_loss(inner, filled).is_empty() }
-  } by {
-    if part is :choice(choice) {
-      prove every option in choice.options {
-        every each in parts_in(option) { own_loss(each, filled).is_empty() }
-      } by {
-        no_part_lost(option, filled)
-      }
-    }
   }
 }
 
