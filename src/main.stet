@@ -6,7 +6,7 @@ import ./pictures
 import ./reading
 import ./reporting
 import ./saving
-import ./skipping
+import ./planning
 import ./soft_hyphens
 import ./visit
 
@@ -46,17 +46,17 @@ fn draw(file: Path, settings: Draw) -> u8 {
   // Staff are never told that all is well while the folder still has another child's pages.
   claim if result == 0 { saving.save returned _ }
 
-  // What's saved is laid out from what skipping left, with the file's skips and the command's,
+  // What's saved is laid out from what planning left, with the file's skips and the command's,
   // and the command's picks.
   claim before saving.save(_, booklet) {
     last pages.lay_out returned laid_out and identical(laid_out, booklet)
   }
 
   claim before pages.lay_out(_, path, _, _) {
-    last skipping.plan returned made and identical(made.path, path)
+    last planning.plan returned made and identical(made.path, path)
   }
 
-  claim before skipping.plan(path, skips, picks) {
+  claim before planning.plan(path, skips, picks) {
     last reading.parse returned read
       and identical(read.path, path)
       and identical(skips, read.skips + settings.skips.map(skip => visit.name_key(skip)))
@@ -67,7 +67,7 @@ fn draw(file: Path, settings: Draw) -> u8 {
   written = reading.parse(text) catch e { return io.report(1, "haircut-path: {e}") }
   skips = written.skips + settings.skips.map(skip => visit.name_key(skip))
   picks = settings.picks.map(pick => visit.name_key(pick))
-  plan = skipping.plan(written.path, skips, picks) catch e {
+  plan = planning.plan(written.path, skips, picks) catch e {
     return io.report(1, "haircut-path: {e}")
   }
 

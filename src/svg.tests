@@ -7,11 +7,11 @@ import ./pages { Across, Paper }
 import ./pictures { Picture }
 import ./reading
 import ./seen { Seen }
-import ./skipping
+import ./planning
 
 fn draw(file: Str, paper: Paper, across: Across) -> List<Seen> {
   written = reading.parse(file)
-  path = skipping.plan(written.path, written.skips, []).path
+  path = planning.plan(written.path, written.skips, []).path
   booklet = pages.lay_out(written.title, path, paper, across)
   List.filled_by(booklet.pages.size, index => Seen(page(booklet, index + 1)))
 }
@@ -28,9 +28,9 @@ test "the drawn path has every way through the visit, and no other" (
   if made.moves() is some(moves) {
     expect seen.follow(draw(file, paper, across)) == moves
   } else if made.refusal() == "there are no steps to show" {
-    expect draw(file, paper, across) fails skipping.Refusal.no_steps
+    expect draw(file, paper, across) fails planning.Refusal.no_steps
   } else {
-    expect draw(file, paper, across) fails skipping.Refusal.lost_essential(_)
+    expect draw(file, paper, across) fails planning.Refusal.lost_essential(_)
   }
 }
 

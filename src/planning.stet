@@ -1,9 +1,11 @@
-// Takes what's skipped or unpicked out of a path, fills in the stand-ins, and joins up what's left.
-part proofs/skipping
+// Plans one child's path from the visit, the skips and the picks, or says why there can't be one.
+part proofs/planning
 
 import system
 import ./essentials { Loss, find_loss, losses_in }
-import ./needs { is_within }
+import ./leaving_out {
+  LeftOut, find_left_out, follows_rules, is_asked, is_closed, is_place_taken, is_ruled_out,
+}
 import ./picking { are_good, holds, is_unpicked, passes_over, settles }
 import ./pruning { has_real_choices, has_step_left, is_open, is_pruned, lines_in, lines_left_in }
 import ./stand_ins { is_well_formed }
@@ -12,9 +14,7 @@ import ./visit {
 }
 
 // `path` is all that the rest of the program gets, so it can't draw what was left out.
-// `skipped` includes `untried`, the stand-ins whose place was filled before their turn came, and
-// `unpicked`, the stops in options that weren't picked.
-pub data Plan { path: List<Part>, skipped: Set<Text>, untried: Set<Text>, unpicked: Set<Text> }
+pub data Plan { path: List<Part>, left_out: LeftOut }
 
 pub type Refusal = unknown_skip(Text) | lost_essential(Loss) | no_steps
 
@@ -36,13 +36,13 @@ pub fn plan(path: [Part], skips: [Text], picks: [Text]) -> Plan {
   // Nothing that the child asked to skip is shown, and nor is anything that needs a missing step.
   claim if succeeds {
     every stop in stops_in(result.path) {
-      not is_asked(stop, skips) and every need in stop.needs { not result.skipped.has(need) }
+      not is_asked(stop, skips) and every need in stop.needs { not result.left_out.all.has(need) }
     }
   }
 
   // Nothing is shown from the other options of a choice that a pick settles, and nothing else is
   // taken to be unpicked.
-  claim if succeeds { is_unpicked(result.unpicked, picks, path) }
+  claim if succeeds { is_unpicked(result.left_out.unpicked, picks, path) }
   claim if succeeds {
     every stop in stops_in(result.path) {
       every pick in picks { not passes_over(pick, stop.name, path) }
@@ -64,12 +64,10 @@ pub fn plan(path: [Part], skips: [Text], picks: [Text]) -> Plan {
 
   // Every other step is kept, in order, and no more are skipped than have to be.
   claim if succeeds {
-    steps_in(result.path) == steps_in(path).filter(step => not result.skipped.has(step.name))
+    steps_in(result.path) == steps_in(path).filter(step => not result.left_out.all.has(step.name))
   }
 
-  claim if succeeds {
-    follows_rules(result.skipped, result.untried, stops_in(path), skips, result.unpicked)
-  }
+  claim if succeeds { follows_rules(result.left_out, stops_in(path), skips) }
 
   // Whichever step or stand-in a card needs is on the pages too.
   claim if succeeds {
@@ -92,8 +90,8 @@ pub fn plan(path: [Part], skips: [Text], picks: [Text]) -> Plan {
   // A place is only empty if its step and all of its stand-ins are ruled out.
   claim if succeeds and is_well_formed(stops_in(path)) {
     every stop in stops_in(path) {
-      is_ruled_out(stop, result.skipped, skips, result.unpicked)
-        or is_place_taken(stop, stops_in(path), result.skipped)
+      is_ruled_out(stop, result.left_out.all, skips, result.left_out.unpicked)
+        or is_place_taken(stop, stops_in(path), result.left_out.all)
     }
   }
 
@@ -108,12 +106,14 @@ pub fn plan(path: [Part], skips: [Text], picks: [Text]) -> Plan {
   }
 
   // The breaks are kept too, and all that's kept is in the option that it was written in.
-  claim if succeeds { lines_in(result.path) == lines_left_in(path, result.skipped) }
+  claim if succeeds {
+    lines_in(result.path) == lines_left_in(path, result.left_out.all)
+  }
 
-  // A break that's outside any choice is never lost, unless it's skipped itself.
+  // A break that's outside any choice is never lost, unless it's left out itself.
   claim if succeeds {
     every part in path {
-      if part is :pause(stop) and not result.skipped.has(stop.name) { result.path.has(part) }
+      if part is :pause(stop) and not result.left_out.all.has(stop.name) { result.path.has(part) }
     }
   }
 
@@ -160,85 +160,30 @@ pub fn plan(path: [Part], skips: [Text], picks: [Text]) -> Plan {
 
   // A settled choice has at most one option left, so `without` draws it as plain steps.
   unpicked = picking.find_unpicked(path, picks)
-  (skipped, untried) = find_skipped(stops, skips, unpicked)
+  left_out = find_left_out(stops, skips, unpicked)
   prove if skips.is_empty()
       and picks.is_empty()
       and not has_stand_in(path)
       and has_real_choices(path) {
-    lines_left_in(path, skipped) == lines_in(path)
+    lines_left_in(path, left_out.all) == lines_in(path)
   } by {
-    prove is_closed(Set<Text>(), stops, skips, unpicked)
-    pruning.nothing_struck_out(path, skipped)
+    prove is_closed(Set<Text>(), stops, skips, left_out.unpicked)
+    pruning.nothing_struck_out(path, left_out.all)
   }
 
-  kept = pruning.without(path, skipped)
+  kept = pruning.without(path, left_out.all)
   filled = Set.of(list_stops(kept).map(stop => stop.place()))
   prove is_left(kept, filled, path, skips, picks)
   if find_loss(path, filled) is some(loss) { fail Refusal.lost_essential(loss) }
   if not pruning.has_step(kept) { fail Refusal.no_steps }
 
   prove every part in parts_in(path) {
-    every pick in picks { not (settles(pick, part) and is_open(part, skipped)) }
+    every pick in picks { not (settles(pick, part) and is_open(part, left_out.all)) }
   } by {
-    settled_is_shut(part, pick, path, skipped)
+    settled_is_shut(part, pick, path, left_out.all)
   }
 
   proof essentials.no_part_lost(path, filled)
-  proof if is_well_formed(stops) { one_for_each_place(stops, skips, unpicked, skipped, untried) }
-  Plan { path: kept, skipped, untried, unpicked }
-}
-
-// Returns a Plan's `skipped` and `untried`.
-fn find_skipped(stops: [Stop], skips: [Text], unpicked: Set<Text>) -> (Set<Text>, Set<Text>) {
-  claim follows_rules(result.0, result.1, stops, skips, unpicked)
-
-  // No stand-in, or step that has one, depends on a stand-in, so one pass settles every place.
-  ruled_out = find_ruled_out(stops, skips, unpicked)
-  untried = find_untried(stops, ruled_out)
-  unused = needs.with_dependents(untried, stops)
-  spec before = ruled_out
-  skipped = ruled_out.union(unused)
-  prove if is_well_formed(stops) { takes_turns(untried, skipped, stops) } by {
-    places_stay_filled(stops, before, untried, unused, skipped)
-  }
-
-  (skipped, untried)
-}
-
-fn find_ruled_out(stops: [Stop], skips: [Text], unpicked: Set<Text>) -> Set<Text> {
-  claim is_closed(result, stops, skips, unpicked)
-  claim every other: Set<Text> {
-    if is_closed(other, stops, skips, unpicked) { is_within(result, other) }
-  }
-
-  claim every name in result { has_reason(name, result, stops, skips, unpicked) }
-
-  asked = stops.filter(
-    stop => skips.has(stop.name) or skips.has(stop.picture.name) or unpicked.has(stop.name)
-  )
-  needs.with_dependents(Set.of(asked.map(stop => stop.name)), stops)
-}
-
-// A place is filled by the first of its step and stand-ins that isn't ruled out. Returns the
-// stand-ins that come after that one.
-fn find_untried(stops: [Stop], ruled_out: Set<Text>) -> Set<Text> {
-  claim are_stand_ins(result, stops)
-  claim if is_well_formed(stops) { takes_turns(result, ruled_out, stops) }
-
-  var untried = Set<Text>(), is_taken = false
-  for at, stop in stops {
-    invariant are_stand_ins(untried, stops[..at])
-    invariant if is_well_formed(stops) { takes_turns(untried, ruled_out, stops[..at]) }
-    invariant if is_well_formed(stops) and at > 0 {
-      is_taken == is_place_taken(stops[at - 1], stops[..at], ruled_out)
-    }
-
-    if stop.replaces is not none and is_taken {
-      untried.add(stop.name)
-    } else {
-      is_taken = not ruled_out.has(stop.name)
-    }
-  }
-
-  untried
+  proof if is_well_formed(stops) { leaving_out.one_for_each_place(left_out, stops, skips) }
+  Plan { path: kept, left_out }
 }
