@@ -1,5 +1,5 @@
 // Plans one child's path from the visit, the skips and the picks, or says why there can't be one.
-part proofs/planning
+part proofs/consequences, proofs/planning
 
 import system
 import ./essentials { Loss, find_loss, losses_in }
@@ -13,7 +13,7 @@ import ./visit {
   Choice, Part, Stop, list_stops, parts_in, parts_of, steps_in, steps_of, stops_in, stops_of,
 }
 
-// `path` is all that the rest of the program gets, so it can't draw what was left out.
+// `path` is all that the layout gets, so it can't draw what was left out.
 pub data Plan { path: List<Part>, left_out: LeftOut }
 
 pub type Refusal = unknown_skip(Text) | lost_essential(Loss) | no_steps
@@ -31,23 +31,22 @@ pub Refusal is Shown {
 }
 
 // Returns the path without the stops that `skips` names, the options that `picks` passes over, the
-// stand-ins that aren't called for, or any stop that depends on one of those.
+// stand-ins that aren't called for, or any stop that depends on one of those. These claims are the
+// main rules, and proofs/consequences.stet has what follows from them.
 pub fn plan(path: [Part], skips: [Text], picks: [Text]) -> Plan {
-  // Nothing that the child asked to skip is shown, and nor is anything that needs a missing step.
+  // Just the right stops are left out.
+  claim if succeeds { is_unpicked(result.left_out.unpicked, picks, path) }
+  claim if succeeds { follows_rules(result.left_out, stops_in(path), skips) }
+
+  // Those are gone, and all else is in the order and the option that it was written in, apart from
+  // the breaks of an option that has no step left.
+  claim if succeeds { is_pruned(result.path, path, result.left_out.all) }
   claim if succeeds {
-    every stop in stops_in(result.path) {
-      not is_asked(stop, skips) and every need in stop.needs { not result.left_out.all.has(need) }
-    }
+    lines_in(result.path) == lines_left_in(path, result.left_out.all)
   }
 
-  // Nothing is shown from the other options of a choice that a pick settles, and nothing else is
-  // taken to be unpicked.
-  claim if succeeds { is_unpicked(result.left_out.unpicked, picks, path) }
-  claim if succeeds {
-    every stop in stops_in(result.path) {
-      every pick in picks { not passes_over(pick, stop.name, path) }
-    }
-  }
+  // The child is never offered a choice of one, or an option with nothing to do.
+  claim if succeeds { has_real_choices(result.path) }
 
   // A choice that's offered is one from the file that no pick settles.
   claim if succeeds {
@@ -62,39 +61,6 @@ pub fn plan(path: [Part], skips: [Text], picks: [Text]) -> Plan {
     }
   }
 
-  // Every other step is kept, in order, and no more are skipped than have to be.
-  claim if succeeds {
-    steps_in(result.path) == steps_in(path).filter(step => not result.left_out.all.has(step.name))
-  }
-
-  claim if succeeds { follows_rules(result.left_out, stops_in(path), skips) }
-
-  // Whichever step or stand-in a card needs is on the pages too.
-  claim if succeeds {
-    every stop in stops_in(result.path) {
-      every step in steps_in(path) {
-        if stop.needs.has(step.name) { steps_in(result.path).has(step) }
-      }
-    }
-  }
-
-  // The child sees a step or one stand-in for it, never both and never two.
-  claim if succeeds and is_well_formed(stops_in(path)) {
-    every one in stops_in(result.path) {
-      every other in stops_in(result.path) {
-        if one.place() == other.place() { one == other }
-      }
-    }
-  }
-
-  // A place is only empty if its step and all of its stand-ins are ruled out.
-  claim if succeeds and is_well_formed(stops_in(path)) {
-    every stop in stops_in(path) {
-      is_ruled_out(stop, result.left_out.all, skips, result.left_out.unpicked)
-        or is_place_taken(stop, stops_in(path), result.left_out.all)
-    }
-  }
-
   // Something of each essential step and choice is on the pages, wherever it was written.
   claim if succeeds {
     every part in parts_in(path) {
@@ -104,30 +70,6 @@ pub fn plan(path: [Part], skips: [Text], picks: [Text]) -> Plan {
       }
     }
   }
-
-  // The breaks are kept too, and all that's kept is in the option that it was written in.
-  claim if succeeds {
-    lines_in(result.path) == lines_left_in(path, result.left_out.all)
-  }
-
-  // A break that's outside any choice is never lost, unless it's left out itself.
-  claim if succeeds {
-    every part in path {
-      if part is :pause(stop) and not result.left_out.all.has(stop.name) { result.path.has(part) }
-    }
-  }
-
-  // With nothing to skip or pick and no stand-ins, the visit is just as it was written.
-  claim if succeeds
-      and skips.is_empty()
-      and picks.is_empty()
-      and not has_stand_in(path)
-      and has_real_choices(path) {
-    lines_in(result.path) == lines_in(path)
-  }
-
-  // The child is never offered a choice of one, or an option with nothing to do.
-  claim if succeeds { has_real_choices(result.path) }
 
   // A visit is refused if a skip matches nothing, a pick is bad, an essential would be lost or no
   // step would be left. The first of those is the reason given, and it isn't refused otherwise.
@@ -161,16 +103,6 @@ pub fn plan(path: [Part], skips: [Text], picks: [Text]) -> Plan {
   // A settled choice has at most one option left, so `without` draws it as plain steps.
   unpicked = picking.find_unpicked(path, picks)
   left_out = find_left_out(stops, skips, unpicked)
-  prove if skips.is_empty()
-      and picks.is_empty()
-      and not has_stand_in(path)
-      and has_real_choices(path) {
-    lines_left_in(path, left_out.all) == lines_in(path)
-  } by {
-    prove is_closed(Set<Text>(), stops, skips, left_out.unpicked)
-    pruning.nothing_struck_out(path, left_out.all)
-  }
-
   kept = pruning.without(path, left_out.all)
   filled = Set.of(list_stops(kept).map(stop => stop.place()))
   prove is_left(kept, filled, path, skips, picks)
@@ -184,6 +116,5 @@ pub fn plan(path: [Part], skips: [Text], picks: [Text]) -> Plan {
   }
 
   proof essentials.no_part_lost(path, filled)
-  proof if is_well_formed(stops) { leaving_out.one_for_each_place(left_out, stops, skips) }
   Plan { path: kept, left_out }
 }

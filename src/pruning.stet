@@ -8,9 +8,6 @@ pub fn without(path: [Part], left_out: Set<Text>) -> List<Part> {
   claim lines_in(result) == lines_left_in(path, left_out)
   claim has_real_choices(result)
   claim has_open_choices(result, parts_in(path), left_out)
-  claim every part in path {
-    if part is :pause(stop) and not left_out.has(stop.name) { result.has(part) }
-  }
 
   var kept = List<Part>()
   for at, part in path {

@@ -78,9 +78,14 @@ spec fn option_lines_left(
   })
 }
 
+// Says whether `kept` has only stops of `path` that aren't left out, including all such steps, in
+// order, and all such breaks that are outside any choice.
 pub spec fn is_pruned(kept: [Part], path: [Part], left_out: Set<Text>) -> Bool {
   steps_in(kept) == steps_in(path).filter(step => not left_out.has(step.name))
-    and every stop in stops_in(kept) { stops_in(path).has(stop) and not left_out.has(stop.name) }
+    and (every stop in stops_in(kept) { stops_in(path).has(stop) and not left_out.has(stop.name) })
+    and every part in path {
+      if part is :pause(stop) and not left_out.has(stop.name) { kept.has(part) }
+    }
 }
 
 proof fn pruned_joins(kept: [Part], path: [Part], more: [Part], rest: [Part], left_out: Set<Text>) {
