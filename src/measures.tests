@@ -64,13 +64,8 @@ pub fn expect_no_crossing(page: Seen) {
   }
 }
 
-fn is_inside(spot: Spot, thing: Thing) -> Bool {
-  thing.left < spot.x < thing.right and thing.top < spot.y < thing.bottom
-}
-
-fn sides(thing: Thing, inset: Int) -> List<Stretch> {
-  (left, right) = (thing.left + inset, thing.right - inset)
-  (top, bottom) = (thing.top + inset, thing.bottom - inset)
+fn sides(area: Area) -> List<Stretch> {
+  Area { left, top, right, bottom } = area
   corners =
     [(left, top), (right, top), (right, bottom), (left, bottom)].map(((x, y)) => Spot { x, y })
   List.filled_by(4, at => Stretch { from: corners[at], to: corners[(at + 1) % 4] })
@@ -79,15 +74,15 @@ fn sides(thing: Thing, inset: Int) -> List<Stretch> {
 // Cards and signs are on the paper, clear of each other, and clear of any road that isn't theirs.
 pub fn expect_nothing_covered(page: Seen) {
   for index, thing in page.things {
-    expect 20 <= thing.left and thing.right <= page.width - 20
-    expect page.title_bottom < thing.top and thing.bottom < page.footer_top
-    for other in page.things[..index] { expect are_apart(area_around(thing), area_around(other)) }
+    expect 20 <= thing.area.left and thing.area.right <= page.width - 20
+    expect page.title_bottom < thing.area.top and thing.area.bottom < page.footer_top
+    for other in page.things[..index] { expect are_apart(thing.area, other.area) }
 
     for line in page.lines {
       is_its_own = thing.is_met_at(line.first()) or thing.is_met_at(line.last())
       (inset, room) = if is_its_own { (1, 0.0) } else { (0, half_width(line)) }
-      edges = sides(thing, inset)
-      expect not line.spots.any(spot => is_inside(spot, thing))
+      edges = sides(thing.area.inset(inset))
+      expect not line.spots.any(spot => thing.area.has(spot))
       expect stretches(line).all(stretch => edges.all(edge => gap(stretch, edge) > room))
     }
   }
@@ -120,24 +115,14 @@ fn expect_stacked(areas: [Area], whole: Area) {
 // A card has one large, square picture, then its words, and then a check box if it's a step.
 pub fn expect_legible(card: Thing) {
   [Symbol { area: picture, .. }] = card.symbols else panic("a card has one picture")
-  expect picture.right - picture.left == picture.bottom - picture.top
-  expect 2 * (picture.right - picture.left) >= card.right - card.left
+  expect picture.width() == picture.bottom - picture.top
+  expect 2 * picture.width() >= card.area.width()
   expect card.labels.all(label => label.size >= 18)
   expect card.check_boxes.size == if card.kind == "step" { 1 } else { 0 }
 
   // The card's outline reaches 2 units into it.
-  inside = Area {
-    left: card.left + 2,
-    top: card.top + 2,
-    right: card.right - 2,
-    bottom: card.bottom - 2,
-  }
-
+  inside = card.area.inset(2)
   expect_stacked([picture] + card.labels.map(label => area_of(label)) + card.check_boxes, inside)
-}
-
-fn area_around(thing: Thing) -> Area {
-  Area { left: thing.left, top: thing.top, right: thing.right, bottom: thing.bottom }
 }
 
 fn are_apart(a: Area, b: Area) -> Bool {
@@ -148,7 +133,7 @@ fn are_apart(a: Area, b: Area) -> Bool {
 pub fn expect_signs(page: Seen) {
   var later_options = 0
   for sign in page.things.filter(thing => thing.kind == "sign") {
-    expect_stacked(sign.labels.map(label => area_of(label)), area_around(sign))
+    expect_stacked(sign.labels.map(label => area_of(label)), sign.area)
     if sign.words == "I choose" {
       later_options += page.lines.count(line => sign.is_met_at(line.first())) - 1
     }
@@ -157,9 +142,9 @@ pub fn expect_signs(page: Seen) {
   expect page.loose_labels.size == later_options
   for label in page.loose_labels {
     area = area_of(label)
-    expect label.text == "or" and page.things.all(thing => are_apart(area, area_around(thing)))
+    expect label.text == "or" and page.things.all(thing => are_apart(area, thing.area))
 
-    middle = Spot { x: label.at.x, y: (area.top + area.bottom) / 2 }
+    middle = Spot { x: label.at.x, y: area.middle_y() }
     for line in page.lines {
       room = half_width(line) + F64(label.size) / 2.0
       expect stretches(line).all(stretch => stretch.distance_to(middle) > room)
@@ -217,7 +202,7 @@ pub fn expect_arrows(page: Seen) {
     bearing = F64(under.to.y - under.from.y).atan2(F64(under.to.x - under.from.x))
     expect under.distance_to(arrow.at) < 2.0
     expect (bearing - F64(arrow.degrees).to_radians()).cos() > 0.99
-    expect not page.things.any(thing => is_inside(arrow.at, thing))
+    expect not page.things.any(thing => thing.area.has(arrow.at))
   }
 
   for line in page.lines.filter(line => line.is_side) {
@@ -230,7 +215,7 @@ pub fn expect_arrows(page: Seen) {
   entrance = page.things.first_where(
     thing => thing.words == "Start" or thing.words.starts_with("From")
   ) else panic("there's no way in")
-  levels = [(entrance.top + entrance.bottom) / 2] + turns.map(turn => turn.last().y)
+  levels = [entrance.area.middle_y()] + turns.map(turn => turn.last().y)
   for row, y in levels {
     expect page.arrows.any(arrow => arrow.at.y == y and arrow.degrees == row % 2 * 180)
     if turns.get(row) is some(turn) { expect turn.first().y == y and turn.last().y > y }

@@ -8,6 +8,19 @@ pub data Line { spots: List<Spot>, is_side: Bool, width: Int }
 
 pub data Area { left: Int, top: Int, right: Int, bottom: Int }
 
+pub fn Area.width(self) -> Int { @right - @left }
+pub fn Area.middle_y(self) -> Int { (@top + @bottom) / 2 }
+pub fn Area.has(self, spot: Spot) -> Bool { @left < spot.x < @right and @top < spot.y < @bottom }
+
+pub fn Area.inset(self, margin: Int) -> Area {
+  Area {
+    left: @left + margin,
+    top: @top + margin,
+    right: @right - margin,
+    bottom: @bottom - margin,
+  }
+}
+
 // A line of text. `at` is the middle of its baseline.
 pub data Label { text: Text, at: Spot, size: Int }
 
@@ -17,10 +30,7 @@ pub data Symbol { name: Text, area: Area }
 // A card or a sign. `kind` is "step", "pause" or "sign".
 pub data Thing {
   kind: Text,
-  left: Int,
-  top: Int,
-  right: Int,
-  bottom: Int,
+  area: Area,
   words: Text,
   labels: List<Label>,
   symbols: List<Symbol>,
@@ -140,17 +150,12 @@ fn expect_points_right(data: Str) {
 
 fn thing_of(group: Str) -> Thing {
   kind = attribute(group, "class")
-  Area { left, top, right, bottom } = if kind == "sign" {
-    circle_area(group)
-  } else {
-    rectangle_area(group)
-  }
-
+  area = if kind == "sign" { circle_area(group) } else { rectangle_area(group) }
   labels = labels_of(group)
   words = labels.map(label => label.text).join(" ")
   symbols = group.split_text("<svg").list()[1..].map(rest => symbol_of(rest))
   check_boxes = group.split_text("class=\"check\"").list()[1..].map(rest => rectangle_area(rest))
-  Thing { kind, left, top, right, bottom, words, labels, symbols, check_boxes }
+  Thing { kind, area, words, labels, symbols, check_boxes }
 }
 
 fn number(element: Str, name: Str) -> Int {
@@ -211,10 +216,12 @@ pub fn Line.is_turn(self) -> Bool {
 }
 
 pub fn Thing.is_met_at(self, spot: Spot) -> Bool {
-  (spot.x == @left or spot.x == @right) and @top < spot.y < @bottom
+  (spot.x == @area.left or spot.x == @area.right) and @area.top < spot.y < @area.bottom
 }
 
-fn Thing.far_side(self, spot: Spot) -> Spot { Spot { x: @left + @right - spot.x, y: spot.y } }
+fn Thing.far_side(self, spot: Spot) -> Spot {
+  Spot { x: @area.left + @area.right - spot.x, y: spot.y }
+}
 
 pub fn Thing.name(self) -> Str { @words.cut(' ').0 }
 
@@ -243,7 +250,7 @@ pub fn follow(pages: [Seen]) -> Set<Text> {
 
 fn Finger.enter(edit self, pages: [Seen], number: Int, words: Str, last: Str) {
   sign = pages[number].things.first_where(thing => thing.words == words) else panic("no {words}")
-  @leave(pages, number, Spot { x: sign.right, y: (sign.top + sign.bottom) / 2 }, last, 0)
+  @leave(pages, number, Spot { x: sign.area.right, y: sign.area.middle_y() }, last, 0)
 }
 
 // `open` is how many choices have split and not yet rejoined.

@@ -95,7 +95,7 @@ test "every card and title has all of its words, where they can be read" (
     measures.expect_title_fits(drawn)
     for shown in seen.cards([drawn]) {
       words = made.stop_named(shown.name()).words
-      measures.expect_words(shown.labels, words, shown.right - shown.left - card_margins)
+      measures.expect_words(shown.labels, words, shown.area.width() - card_margins)
       measures.expect_legible(shown)
     }
   }
@@ -130,7 +130,7 @@ test "a line that's all one letter stays inside its card" {
     start = if letter == '#' { "C" } else { "" }  // Otherwise it would be a note.
     words = start + "{letter}".repeat(30)
     for shown in seen.cards(draw("step comb: {words}\nbreak toy: {words}", :a3, 4)) {
-      measures.expect_words(shown.labels, words, shown.right - shown.left - card_margins)
+      measures.expect_words(shown.labels, words, shown.area.width() - card_margins)
       measures.expect_legible(shown)
     }
   }
