@@ -1,7 +1,6 @@
 // These tests run the real main on a simulated machine.
-import random
 import server/scenarios { CommandResult, check_concurrent, read_file, run_command, write_file }
-import ./made_up { MadeUp }
+import ./made_up
 import ./seen { Seen }
 
 const salon = """
@@ -46,12 +45,11 @@ fn lines_about_stops(ran: CommandResult) -> Text {
 }
 
 test "the saved files lead through a made-up visit, page after page" (seed: u32) with scenarios {
-  var rng = random.new(seed)
-  made = MadeUp(edit rng)
-  scenarios.run(main, autostart: false, files: [("in", made.file())], () => {
+  made = made_up.visit(seed)
+  scenarios.run(main, autostart: false, files: [("in", made.file)], () => {
     exit_code = run_command("draw in -o out --across 1").exit_code
     saved = saved_pages()
-    if made.moves() is some(moves) {
+    if made.model.moves() is some(moves) {
       expect exit_code == 0 and seen.follow(saved) == moves
       for number in 1..=saved.size {
         expect page(number).contains(">Page {number} of {saved.size}<")
@@ -63,16 +61,15 @@ test "the saved files lead through a made-up visit, page after page" (seed: u32)
 }
 
 test "a tangled visit gets the model's report, or its error" (seed: u32) with scenarios {
-  var rng = random.new(seed), made = MadeUp(edit rng)
-  made.tangle(edit rng)
-  scenarios.run(main, autostart: false, files: [("in", made.file())], () => {
+  made = made_up.tangled_visit(seed)
+  scenarios.run(main, autostart: false, files: [("in", made.file)], () => {
     ran = run_command("draw in -o out")
-    if made.mistaken_line() is some(line_number) {
+    if made.model.mistaken_line() is some(line_number) {
       expect ran == refused("line {line_number}: {needs_stand_in}")
-    } else if made.refusal() is some(message) {
+    } else if made.model.refusal() is some(message) {
       expect ran == refused(message)
     } else {
-      expect ran.exit_code == 0 and lines_about_stops(ran) == made.report().join("\n")
+      expect ran.exit_code == 0 and lines_about_stops(ran) == made.model.report().join("\n")
     }
 
     expect page(1).is_empty() == (ran.exit_code != 0)
@@ -80,15 +77,14 @@ test "a tangled visit gets the model's report, or its error" (seed: u32) with sc
 }
 
 test "made-up picks get the model's path and report, or its error" (seed: u32) with scenarios {
-  var rng = random.new(seed), made = MadeUp(edit rng)
-  made.add_picks(edit rng)
-  scenarios.run(main, autostart: false, files: [("in", made.file())], () => {
-    ran = run_command("draw in -o out{made.pick_options()}")
-    if made.refusal() is some(message) {
+  made = made_up.visit_with_picks(seed)
+  scenarios.run(main, autostart: false, files: [("in", made.file)], () => {
+    ran = run_command("draw in -o out {made.options}")
+    if made.model.refusal() is some(message) {
       expect ran == refused(message) and saved_pages().is_empty()
     } else {
-      expect ran.exit_code == 0 and lines_about_stops(ran) == made.report().join("\n")
-      expect made.moves() == seen.follow(saved_pages())
+      expect ran.exit_code == 0 and lines_about_stops(ran) == made.model.report().join("\n")
+      expect made.model.moves() == seen.follow(saved_pages())
     }
   })
 }

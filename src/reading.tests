@@ -1,5 +1,6 @@
 import random
-import ./made_up { MadeUp }
+import ./made_up
+import ./model
 
 const example = """
   # Sam comes on Tuesdays.
@@ -62,7 +63,7 @@ const line_ends: List<Text> = [
 
 test "a file reads the same however its lines end, and a mistake keeps its line" (seed: u32) {
   var rng = random.new(seed)
-  plain = MadeUp(edit rng).file()
+  plain = made_up.visit(seed).file
   var mixed = ""
   for line in plain.lines() { mixed.add(line + line_ends[rng.below(line_ends.size)]) }
 
@@ -224,7 +225,7 @@ fn in_any_case(edit rng: random.Rng, text: Str) -> Text {
 }
 
 // Returns something to follow a comma in a card's words, and its keyword if it's really a detail.
-fn make_phrase(edit rng: random.Rng, named: made_up.Stop, step: Str) -> (Text, Text?) {
+fn make_phrase(edit rng: random.Rng, named: model.Stop, step: Str) -> (Text, Text?) {
   picture = Picture.all[rng.below(Picture.all.size)].name
   need: Text? = if named.kind is :pause { none } else { "needs" }
   phrases: List<(Text, Text?)> = [
@@ -250,15 +251,15 @@ fn make_phrase(edit rng: random.Rng, named: made_up.Stop, step: Str) -> (Text, T
 
 test "the first detail in any card's words is refused, and other words are kept" (seed: u32) {
   var rng = random.new(seed)
-  made = MadeUp(edit rng)
-  var lines = split_lines(made.file()), stops = list_stops(parse(made.file()).path)
+  made = made_up.visit(seed)
+  var lines = split_lines(made.file), stops = list_stops(parse(made.file).path)
   names = stops.map(each => each.name)
-  steps = names.filter(name => made.stop_named(name).kind is not :pause)
+  steps = names.filter(name => made.model.stop_named(name).kind is not :pause)
 
   var errors = List<Text>()
   for edit each in stops {
     while rng.below(names.size + 3) < 3 {
-      named = made.stop_named(one_of(edit rng, names))
+      named = made.model.stop_named(one_of(edit rng, names))
       step = one_of(edit rng, steps)
       (phrase, keyword) = make_phrase(edit rng, named, step)
       added = one_of(edit rng, [",", ", ", " ,\u{a0}"]) + in_any_case(edit rng, phrase)
@@ -289,7 +290,7 @@ const notes: List<Text> = [
 test "a note at the end of any line changes nothing" (seed: u32, anything: Text) {
   var rng = random.new(seed), plain = "", noted = ""
   any_note = "# " + unicode.words(anything).join(" ")
-  for written in MadeUp(edit rng).file().lines() {
+  for written in made_up.visit(seed).file.lines() {
     for line in ["{written}", one_of(edit rng, ["# Gently", "#1", "# Step down a little"])] {
       space = one_of(edit rng, [" ", "\t", "  ", "\u{a0}"])
       plain.add("{line}\n")

@@ -1,7 +1,7 @@
 // These tests check the rules in NOTES.md on the SVG itself, for made-up visits.
 import random
 import ./arial
-import ./made_up { MadeUp }
+import ./made_up
 import ./measures
 import ./pages { Across, Paper }
 import ./pictures { Picture }
@@ -22,12 +22,11 @@ test "the drawn path has every way through the visit, and no other" (
   number: u8,
 ) {
   across = 1 + Int(number) % 6
-  var rng = random.new(seed)
-  made = MadeUp(edit rng)
-  file = made.file()
-  if made.moves() is some(moves) {
+  made = made_up.visit(seed)
+  file = made.file
+  if made.model.moves() is some(moves) {
     expect seen.follow(draw(file, paper, across)) == moves
-  } else if made.refusal() == "there are no steps to show" {
+  } else if made.model.refusal() == "there are no steps to show" {
     expect draw(file, paper, across) fails planning.Refusal.no_steps
   } else {
     expect draw(file, paper, across) fails planning.Refusal.lost_essential(_)
@@ -39,11 +38,8 @@ test "nothing crosses or is covered, and arrows show the way" (
   paper: Paper,
   number: u8,
 ) {
-  var rng = random.new(seed)
-  made = MadeUp(edit rng)
-  if made.moves() is none { return }
-
-  for drawn in draw(made.file(), paper, 1 + Int(number) % 6) {
+  made = made_up.drawable_visit(seed)
+  for drawn in draw(made.file, paper, 1 + Int(number) % 6) {
     measures.expect_no_crossing(drawn)
     measures.expect_nothing_covered(drawn)
     measures.expect_arrows(drawn)
@@ -52,14 +48,11 @@ test "nothing crosses or is covered, and arrows show the way" (
 }
 
 test "every card shows its own picture, and never one that's skipped" (seed: u32) {
-  var rng = random.new(seed)
-  made = MadeUp(edit rng)
-  if made.moves() is none { return }
-
-  for shown in seen.cards(draw(made.file(), :a3, 4)) {
+  made = made_up.drawable_visit(seed)
+  for shown in seen.cards(draw(made.file, :a3, 4)) {
     measures.expect_legible(shown)
-    expect shown.symbols[0].name == made.stop_named(shown.name()).picture
-    expect not made.is_skipped(shown.symbols[0].name)
+    expect shown.symbols[0].name == made.model.stop_named(shown.name()).picture
+    expect not made.model.is_skipped(shown.symbols[0].name)
   }
 }
 
@@ -86,15 +79,12 @@ test "every card and title has all of its words, where they can be read" (
   paper: Paper,
   number: u8,
 ) {
-  var rng = random.new(seed)
-  made = MadeUp(edit rng)
-  if made.moves() is none { return }
-
-  for drawn in draw(made.file(), paper, 1 + Int(number) % 6) {
-    measures.expect_words(drawn.title, made.title, drawn.width - title_margins)
+  made = made_up.drawable_visit(seed)
+  for drawn in draw(made.file, paper, 1 + Int(number) % 6) {
+    measures.expect_words(drawn.title, made.model.title, drawn.width - title_margins)
     measures.expect_title_fits(drawn)
     for shown in seen.cards([drawn]) {
-      words = made.stop_named(shown.name()).words
+      words = made.model.stop_named(shown.name()).words
       measures.expect_words(shown.labels, words, shown.area.width() - card_margins)
       measures.expect_legible(shown)
     }
@@ -112,16 +102,14 @@ fn with_soft_hyphens(edit rng: random.Rng, words: Str) -> Text {
 
 test "soft hyphens anywhere in the words or the title don't change the pages" (seed: u32) {
   var rng = random.new(seed)
-  made = MadeUp(edit rng)
-  if made.moves() is none { return }
-
+  made = made_up.drawable_visit(seed)
   var pasted = ""
-  for line in made.file().lines() {
+  for line in made.file.lines() {
     words = (line.strip_prefix("title ") else line.cut_text(": ").1) else ""
     pasted.add("{line.trim_suffix(words)} {with_soft_hyphens(edit rng, words + " # a note")}\n")
   }
 
-  expect draw(pasted, :a3, 2) == draw(made.file(), :a3, 2)
+  expect draw(pasted, :a3, 2) == draw(made.file, :a3, 2)
 }
 
 test "a line that's all one letter stays inside its card" {
