@@ -6,22 +6,48 @@ import ./measures
 import ./pages { Across, Paper }
 import ./pictures { Picture }
 import ./reading
-import ./seen { Seen }
+import ./seen { Seen, Thing }
 import ./planning
 
-fn draw(file: Str, paper: Paper, across: Across) -> List<Seen> {
+// Made-up visits are short, so rows that were any longer would seldom turn or fill a page.
+type FewAcross = Int where 1 <= it <= 6
+
+// This much of a card's width, and of a page's, is kept free of words.
+const card_margins = 20
+const title_margins = 170
+
+fn draw(file: Str, paper: Paper = :a3, across: Across = 4) -> List<Seen> {
   written = reading.parse(file)
   path = planning.plan(written.path, written.skips, []).path
   booklet = pages.lay_out(written.title, path, paper, across)
   List.filled_by(booklet.pages.size, index => Seen(page(booklet, index + 1)))
 }
 
+fn cards_drawn(file: Str) -> List<Thing> { seen.cards(draw(file)) }
+
+fn pictures_drawn(file: Str) -> List<Text> {
+  cards_drawn(file).flat_map(shown => shown.symbols.map(symbol => symbol.name))
+}
+
+fn expect_card_says(card: Thing, words: Str) {
+  measures.expect_words(card.labels, words, card.area.width() - card_margins)
+  measures.expect_legible(card)
+}
+
+fn with_soft_hyphens(edit rng: random.Rng, words: Str) -> Text {
+  var pasted = ""
+  for c in words.chars {
+    pasted.add("\u{ad}".repeat(rng.below(2) * rng.below(3)) + "{c}")
+  }
+
+  pasted + "\u{ad}".repeat(rng.below(2))
+}
+
 test "the drawn path has every way through the visit, and no other" (
   seed: u32,
   paper: Paper,
-  number: u8,
+  across: FewAcross,
 ) {
-  across = 1 + Int(number) % 6
   made = made_up.visit(seed)
   file = made.file
   if made.model.moves() is some(moves) {
@@ -36,10 +62,10 @@ test "the drawn path has every way through the visit, and no other" (
 test "nothing crosses or is covered, and arrows show the way" (
   seed: u32,
   paper: Paper,
-  number: u8,
+  across: FewAcross,
 ) {
   made = made_up.drawable_visit(seed)
-  for drawn in draw(made.file, paper, 1 + Int(number) % 6) {
+  for drawn in draw(made.file, paper, across) {
     measures.expect_no_crossing(drawn)
     measures.expect_nothing_covered(drawn)
     measures.expect_arrows(drawn)
@@ -49,15 +75,11 @@ test "nothing crosses or is covered, and arrows show the way" (
 
 test "every card shows its own picture, and never one that's skipped" (seed: u32) {
   made = made_up.drawable_visit(seed)
-  for shown in seen.cards(draw(made.file, :a3, 4)) {
+  for shown in cards_drawn(made.file) {
     measures.expect_legible(shown)
     expect shown.symbols[0].name == made.model.stop_named(shown.name()).picture
     expect not made.model.is_skipped(shown.symbols[0].name)
   }
-}
-
-fn pictures_drawn(file: Str) -> List<Text> {
-  seen.cards(draw(file, :a3, 4)).flat_map(shown => shown.symbols.map(symbol => symbol.name))
 }
 
 test "any picture can be on a step or a break, by its name or by choice" {
@@ -70,34 +92,19 @@ test "a chosen picture wins over a name, and a break with neither shows pause" {
   expect pictures_drawn("step clippers, picture comb: a\nbreak wiggle: b") == ["comb", "pause"]
 }
 
-// This much of a card's width, and of a page's, is kept free of words.
-const card_margins = 20
-const title_margins = 170
-
 test "every card and title has all of its words, where they can be read" (
   seed: u32,
   paper: Paper,
-  number: u8,
+  across: FewAcross,
 ) {
   made = made_up.drawable_visit(seed)
-  for drawn in draw(made.file, paper, 1 + Int(number) % 6) {
+  for drawn in draw(made.file, paper, across) {
     measures.expect_words(drawn.title, made.model.title, drawn.width - title_margins)
     measures.expect_title_fits(drawn)
     for shown in seen.cards([drawn]) {
-      words = made.model.stop_named(shown.name()).words
-      measures.expect_words(shown.labels, words, shown.area.width() - card_margins)
-      measures.expect_legible(shown)
+      expect_card_says(shown, made.model.stop_named(shown.name()).words)
     }
   }
-}
-
-fn with_soft_hyphens(edit rng: random.Rng, words: Str) -> Text {
-  var pasted = ""
-  for c in words.chars {
-    pasted.add("\u{ad}".repeat(rng.below(2) * rng.below(3)) + "{c}")
-  }
-
-  pasted + "\u{ad}".repeat(rng.below(2))
 }
 
 test "soft hyphens anywhere in the words or the title don't change the pages" (seed: u32) {
@@ -117,9 +124,8 @@ test "a line that's all one letter stays inside its card" {
     if letter == ' ' { continue }
     start = if letter == '#' { "C" } else { "" }  // Otherwise it would be a note.
     words = start + "{letter}".repeat(30)
-    for shown in seen.cards(draw("step comb: {words}\nbreak toy: {words}", :a3, 4)) {
-      measures.expect_words(shown.labels, words, shown.area.width() - card_margins)
-      measures.expect_legible(shown)
+    for shown in cards_drawn("step comb: {words}\nbreak toy: {words}") {
+      expect_card_says(shown, words)
     }
   }
 }
@@ -134,17 +140,17 @@ test "no letter is taken to be much wider than it is" {
 
 test "a word that fits on its card isn't broken" {
   word = each("HAIRDRESSER", "расчёсывают")
-  expect seen.cards(draw("step comb: {word}", :a3, 4))[0].words == word
+  expect cards_drawn("step comb: {word}")[0].words == word
 }
 
 test "a part that only just fits keeps its hyphen, inside its card" {
-  shown = seen.cards(draw("step comb: HAIRDRESSER-approved", :a3, 4))[0]
+  shown = cards_drawn("step comb: HAIRDRESSER-approved")[0]
   expect shown.labels.map(label => label.text) == ["HAIRDRESSER-", "approved"]
   measures.expect_legible(shown)
 }
 
 test "a row of hands stays inside its card" {
-  measures.expect_legible(seen.cards(draw("step hello: 🖐🖐🖐🖐🖐🖐🖐", :a3, 4))[0])
+  measures.expect_legible(cards_drawn("step hello: 🖐🖐🖐🖐🖐🖐🖐")[0])
 }
 
 test "a road that's billions of units long is drawn" {
@@ -155,7 +161,7 @@ test "a road that's billions of units long is drawn" {
 
 test "the arrows of a choice of seven don't run together" {
   options = List.filled_by(7, index => "step s{index}, picture toy: Toy\n").join("or\n")
-  spots = draw("choice\n{options}end", :a3, 4)[0].arrows.map(each => point(each.at.x, each.at.y))
+  spots = draw("choice\n{options}end")[0].arrows.map(each => point(each.at.x, each.at.y))
   for index, at in spots {
     expect spots[..index].all(other => distance(at, other) >= 22)
   }
