@@ -23,6 +23,21 @@ fn stop(line_number: Int, name: Str, picture: Picture, words: Str, needs: [Text]
   Stop { line_number, name, picture, words, needs }
 }
 
+fn mistake_in(file: Str) -> Mistake? {
+  _ = parse(file) catch mistake { return mistake }
+  none
+}
+
+fn expect_mistake(file: Str, line_number: Int, problem: Problem) {
+  expect mistake_in(file) == Mistake { line_number, problem }
+}
+
+fn one_of(edit rng: random.Rng, texts: [Text]) -> Text { texts[rng.below(texts.size)] }
+
+fn in_any_case(edit rng: random.Rng, text: Str) -> Text {
+  text.char_list().map(c => one_of(edit rng, ["{c}", "{unicode.upper_char(c)}"])).join("")
+}
+
 test "a file is read into a path" {
   expect parse(example) == Visit {
     title: "Sam's haircut",
@@ -122,15 +137,6 @@ test "every letter can be a name, and so can one with a vowel sign or an accent"
   }
 }
 
-fn expect_mistake(text: Str, line_number: Int, problem: Problem) {
-  _ = parse(text) catch mistake {
-    expect mistake == Mistake { line_number, problem }
-    return
-  }
-
-  expect false
-}
-
 test "a mistake is reported with its line" {
   expect_mistake("\nskp wash", 2, :unknown_keyword("skp"))
   expect_mistake("choice Scissors or clippers?", 1, :unexpected_words("choice"))
@@ -168,6 +174,19 @@ test "the first unknown need is reported, ahead of an earlier detail after the c
     break toy: I can cuddle my toy
     """
   expect_mistake(file, 4, :unknown_step("toy"))
+}
+
+test "an error gives its mistake's line, and the word that's at fault" (line_number: Int) {
+  keyword = each("picture", "needs", "essential")
+  messages: List<(Problem, Text)> = [
+    (:detail_in_words(keyword), "\"{keyword}\" goes before the colon"),
+    (:step_commented_out, `the step above this "instead" is commented out`),
+    (:unknown_step("toy"), `this needs "toy", but no step has that name`),
+  ]
+  for (problem, message) in messages {
+    mistake = Mistake { line_number, problem }
+    expect "{mistake}" == "line {line_number}: {message}"
+  }
 }
 
 test "a stand-in has to follow a step, and is written like one" {
@@ -218,12 +237,6 @@ test "only a step or a choice can be essential" {
   expect_mistake("choice\nstep toy: a\nor essential", 3, :unexpected_words("or"))
 }
 
-fn one_of(edit rng: random.Rng, texts: [Text]) -> Text { texts[rng.below(texts.size)] }
-
-fn in_any_case(edit rng: random.Rng, text: Str) -> Text {
-  text.char_list().map(c => one_of(edit rng, ["{c}", "{unicode.upper_char(c)}"])).join("")
-}
-
 // Returns something to follow a comma in a card's words, and its keyword if it's really a detail.
 fn make_phrase(edit rng: random.Rng, named: model.Stop, step: Str) -> (Text, Text?) {
   picture = Picture.all[rng.below(Picture.all.size)].name
@@ -256,7 +269,7 @@ test "the first detail in any card's words is refused, and other words are kept"
   names = stops.map(each => each.name)
   steps = names.filter(name => made.model.stop_named(name).kind is not :pause)
 
-  var errors = List<Text>()
+  var mistakes = List<Mistake>()
   for edit each in stops {
     while rng.below(names.size + 3) < 3 {
       named = made.model.stop_named(one_of(edit rng, names))
@@ -266,7 +279,7 @@ test "the first detail in any card's words is refused, and other words are kept"
       lines[each.line_number - 1] += added
       each.words += added
       if keyword is some(word) {
-        errors.push("line {each.line_number}: \"{word}\" goes before the colon")
+        mistakes.push(Mistake { line_number: each.line_number, problem: :detail_in_words(word) })
       }
     }
 
@@ -274,13 +287,8 @@ test "the first detail in any card's words is refused, and other words are kept"
   }
 
   file = lines.join("\n")
-  expect error_for(file) == errors.first()
-  if errors.is_empty() { expect list_stops(parse(file).path) == stops }
-}
-
-fn error_for(file: Str) -> Text? {
-  _ = parse(file) catch mistake { return "{mistake}" }
-  none
+  expect mistake_in(file) == mistakes.first()
+  if mistakes.is_empty() { expect list_stops(parse(file).path) == stops }
 }
 
 const notes: List<Text> = [
@@ -342,15 +350,11 @@ test "commenting out a step or a stand-in never gives a stand-in to another step
     }
 
     if kept.first_where(one => kept.all(step => step.name != one.place())) is some(orphan) {
-      expect error_for(file) == commented_out_error(orphan.line_number)
+      expect_mistake(file, orphan.line_number, :step_commented_out)
     } else {
       expect list_stops(parse(file).path) == kept
     }
   }
-}
-
-fn commented_out_error(line_number: Int) -> Text {
-  "line {line_number}: the step above this \"instead\" is commented out"
 }
 
 test "a comment is only a step if it begins with that word, and has a colon before any note" {
@@ -365,13 +369,15 @@ test "a comment is only a step if it begins with that word, and has a colon befo
     "# Step down # Mum says: slowly",
   )
   expect parse("step cape: a\n{other}\ninstead towel: b").path.size == 2
-  expect error_for("step cape: a\n# Step 2: dry\n{other}\ninstead towel: b")
-    == commented_out_error(4)
+  expect_mistake("step cape: a\n# Step 2: dry\n{other}\ninstead towel: b", 4, :step_commented_out)
 }
 
 test "a commented-out step is reported after a break too, but not if no step is above it" {
-  expect error_for("step cape: a\nbreak toy: b\n#step dryer: c\ninstead towel: d")
-    == commented_out_error(4)
+  expect_mistake(
+    "step cape: a\nbreak toy: b\n#step dryer: c\ninstead towel: d",
+    4,
+    :step_commented_out,
+  )
   expect_mistake("#step dryer: c\ninstead towel: d", 2, :stray_stand_in)
   expect_mistake("break toy: b\n#step dryer: c\ninstead towel: d", 3, :stray_stand_in)
 }
@@ -384,8 +390,8 @@ test "a soft hyphen doesn't hide a mistake" {
     "title ~",
     "step cape: a\n~#~st~ep dryer: b\ninstead towel: c",
   )
-  error = error_for(file.replace("~", ""))
-  expect error is not none and error_for(file.replace("~", "\u{ad}")) == error
+  mistake = mistake_in(file.replace("~", ""))
+  expect mistake is not none and mistake_in(file.replace("~", "\u{ad}")) == mistake
 }
 
 test "a damaged file is read or refused, and never crashes" (at: u16, length: u8, put: Text) {
