@@ -13,7 +13,106 @@ const salon = """
   skip dryer
   """
 
+const gentle_salon = """
+  step cape: I wear a cape
+  instead shirt, picture smile: I wear my old shirt
+  choice essential
+    step scissors: Scissors go snip
+  or
+    step clippers: Clippers buzz
+  end
+  step dryer, essential: The dryer blows warm air
+  # Gentler ways, best first.
+  instead towel: A towel pats it dry
+  instead air, picture wait: My hair dries by itself
+  step uncape, picture brush, needs cape: The cape comes off
+  step change, picture smile, needs shirt: I put on a clean shirt
+  step home: We go home
+  """
+
+const choosy_salon = """
+  step chair: I sit in the big chair
+  choice
+    step wash: Warm water on my hair
+    instead shampoo: Dry shampoo is combed in
+    step towel: A towel pats it dry
+    break toy: I can cuddle my toy
+  or
+    step spray: A little spray of water
+  end
+  choice essential
+    step scissors: Scissors go snip
+  or
+    step ears, picture headphones: I put on ear defenders
+    choice
+      step clippers: Clippers buzz
+    or
+      step trimmer, picture clippers: A small trimmer hums
+    end
+  end
+  step pat, picture towel: A soft towel dries my hair
+  """
+
+const hyphenated = """
+  step headphones: I wear noise-cancelling headphones
+  step door: A sensory-friendly salon
+  """
+
+const needs_stand_in =
+  "a stand-in, or a step that has one, can't need a stand-in, even through other steps"
+
 fn page(number: Int) -> Text { read_file("out/page-{number}.svg") else "" }
+
+fn saved_pages() -> List<Seen> {
+  var saved = List<Seen>()
+  while read_file("out/page-{saved.size + 1}.svg") is some(svg) { saved.push(Seen(svg)) }
+  saved
+}
+
+fn title_saved() -> List<Text> { Seen(page(1)).title.map(label => label.text) }
+
+fn pictures_saved() -> Text {
+  seen.cards([Seen(page(1))]).map(card => card.symbols[0].name).join(" ")
+}
+
+fn words_saved() -> List<Text> { seen.cards(saved_pages()).map(card => card.words) }
+
+fn lines_saved() -> List<Text> {
+  seen.cards(saved_pages()).map(card => card.labels.map(label => label.text).join(" / "))
+}
+
+fn choices_saved() -> Int {
+  Seen(page(1)).things.count(thing => thing.words == "I choose")
+}
+
+fn lines_about_stops(ran: CommandResult) -> Text {
+  ran.stdout.lines().filter(line => line.cut(' ').0 is not "Drawn" | "Saved").join("\n")
+}
+
+// The result of a run that ends by reporting `names` as unpicked.
+fn passed_over(names: [Text], before: Str = "") -> CommandResult {
+  lines = names.map(name => "Left out {name}, which is in an option that wasn't picked.\n")
+  CommandResult { stdout: "{before}{lines.join("")}Saved 1 page.\n" }
+}
+
+fn refused(message: Str) -> CommandResult {
+  CommandResult { exit_code: 1, stderr: "haircut-path: {message}\n" }
+}
+
+// The file gets this error whatever is skipped or picked, and an earlier run's page is left alone.
+fn expect_refused(file: Str, message: Str) {
+  write_file("earlier", salon)
+  expect run_command("draw earlier -o out").exit_code == 0
+  earlier = page(1)
+
+  write_file("in", file)
+  for options in ["", " --skip wash", " --skip brush", " --pick scissors"] {
+    expect run_command("draw in -o out{options}") == refused(message)
+    expect page(1) == earlier
+  }
+}
+
+// Skips
 
 test "draw saves the pages, and says what it left out" with scenarios {
   scenarios.run(main, autostart: false, files: [("in", salon)], () => {
@@ -34,61 +133,6 @@ test "draw saves the pages, and says what it left out" with scenarios {
   })
 }
 
-fn saved_pages() -> List<Seen> {
-  var saved = List<Seen>()
-  while read_file("out/page-{saved.size + 1}.svg") is some(svg) { saved.push(Seen(svg)) }
-  saved
-}
-
-fn lines_about_stops(ran: CommandResult) -> Text {
-  ran.stdout.lines().filter(line => line.cut(' ').0 is not "Drawn" | "Saved").join("\n")
-}
-
-test "the saved files lead through a made-up visit, page after page" (seed: u32) with scenarios {
-  made = made_up.visit(seed)
-  scenarios.run(main, autostart: false, files: [("in", made.file)], () => {
-    exit_code = run_command("draw in -o out --across 1").exit_code
-    saved = saved_pages()
-    if made.model.moves() is some(moves) {
-      expect exit_code == 0 and seen.follow(saved) == moves
-      for number in 1..=saved.size {
-        expect page(number).contains(">Page {number} of {saved.size}<")
-      }
-    } else {
-      expect exit_code == 1 and saved.is_empty()
-    }
-  })
-}
-
-test "a tangled visit gets the model's report, or its error" (seed: u32) with scenarios {
-  made = made_up.tangled_visit(seed)
-  scenarios.run(main, autostart: false, files: [("in", made.file)], () => {
-    ran = run_command("draw in -o out")
-    if made.model.mistaken_line() is some(line_number) {
-      expect ran == refused("line {line_number}: {needs_stand_in}")
-    } else if made.model.refusal() is some(message) {
-      expect ran == refused(message)
-    } else {
-      expect ran.exit_code == 0 and lines_about_stops(ran) == made.model.report().join("\n")
-    }
-
-    expect page(1).is_empty() == (ran.exit_code != 0)
-  })
-}
-
-test "made-up picks get the model's path and report, or its error" (seed: u32) with scenarios {
-  made = made_up.visit_with_picks(seed)
-  scenarios.run(main, autostart: false, files: [("in", made.file)], () => {
-    ran = run_command("draw in -o out {made.options}")
-    if made.model.refusal() is some(message) {
-      expect ran == refused(message) and saved_pages().is_empty()
-    } else {
-      expect ran.exit_code == 0 and lines_about_stops(ran) == made.model.report().join("\n")
-      expect made.model.moves() == seen.follow(saved_pages())
-    }
-  })
-}
-
 test "a skip is obeyed if the line before it ends in a lone CR" with scenarios {
   file = "step comb: Comb\nstep clippers: Buzz\n# For Sam\rskip clippers\n"
   scenarios.run(main, autostart: false, files: [("in", file)], () => {
@@ -97,73 +141,7 @@ test "a skip is obeyed if the line before it ends in a lone CR" with scenarios {
   })
 }
 
-test "the title, the paper and the length of a row can be chosen" with scenarios {
-  scenarios.run(main, autostart: false, files: [("in", salon)], () => {
-    expect run_command("draw in -o out --title Ola --paper letter --across 1").exit_code == 0
-    expect page(1).contains(">Ola</text>") and not page(1).contains("Sam")
-    expect page(1).contains("width=\"215.9mm\" height=\"279.4mm\"")
-    expect page(1).contains("Page 1 of 2")
-  })
-}
-
-test "staff are told when the pages had to shrink" with scenarios {
-  scenarios.run(main, autostart: false, () => {
-    write_file("in", "choice\nstep toy: a\nor\nstep book: b\nend")
-    expect run_command("draw in -o out --across 1").stdout
-      == "Drawn at 78% of the usual size, to fit the largest part on a page.\nSaved 1 page.\n"
-  })
-}
-
-test "a mistake is reported, and nothing is saved" with scenarios {
-  scenarios.run(main, autostart: false, files: [("in", salon), ("bad", "\nstep cape")], () => {
-    expect run_command("draw bad -o out") == CommandResult {
-      exit_code: 1,
-      stderr: "haircut-path: line 2: some words are missing, as in \"step cape: I put on the cape\"\n",
-    }
-
-    expect run_command("draw in -o out --skip wsh") == CommandResult {
-      exit_code: 1,
-      stderr: "haircut-path: can't skip \"wsh\", since nothing in the visit has that name or picture\n",
-    }
-
-    expect run_command("draw missing -o out").exit_code == 2
-    expect run_command("draw in -o out --across 0").exit_code == 2
-    expect read_file("out/page-1.svg") is none
-  })
-}
-
-test "a refusal leaves an earlier run's pages as they were" with scenarios {
-  scenarios.run(main, autostart: false, files: [("in", salon), ("bad", "step cape")], () => {
-    expect run_command("draw in -o out --across 100").exit_code == 0
-    earlier = page(1)
-    expect run_command("draw bad -o out").exit_code == 1
-    expect run_command("draw in -o out --skip wsh").exit_code == 1
-    expect run_command("draw in -o out --skip cape --skip wash --skip home").exit_code == 1
-    expect run_command("draw in -o out --across 101").exit_code == 2
-    expect page(1) == earlier and earlier.contains("Cape on")
-  })
-}
-
-const gentle_salon = """
-  step cape: I wear a cape
-  instead shirt, picture smile: I wear my old shirt
-  choice essential
-    step scissors: Scissors go snip
-  or
-    step clippers: Clippers buzz
-  end
-  step dryer, essential: The dryer blows warm air
-  # Gentler ways, best first.
-  instead towel: A towel pats it dry
-  instead air, picture wait: My hair dries by itself
-  step uncape, picture brush, needs cape: The cape comes off
-  step change, picture smile, needs shirt: I put on a clean shirt
-  step home: We go home
-  """
-
-fn pictures_saved() -> Text {
-  seen.cards([Seen(page(1))]).map(card => card.symbols[0].name).join(" ")
-}
+// Stand-ins and essentials
 
 test "draw saves stand-ins, and says which it tried" with scenarios {
   scenarios.run(main, autostart: false, files: [("in", gentle_salon)], () => {
@@ -240,13 +218,6 @@ test "a stand-in in an option is passed over if it needs a later step that's ski
   })
 }
 
-const needs_stand_in =
-  "a stand-in, or a step that has one, can't need a stand-in, even through other steps"
-
-fn refused(message: Str) -> CommandResult {
-  CommandResult { exit_code: 1, stderr: "haircut-path: {message}\n" }
-}
-
 test "if an essential is lost, there's no report and the folder is as it was" with scenarios {
   scenarios.run(main, autostart: false, files: [("in", gentle_salon)], () => {
     expect run_command("draw in -o out").exit_code == 0
@@ -259,59 +230,7 @@ test "if an essential is lost, there's no report and the folder is as it was" wi
   })
 }
 
-test "a mistake in a stand-in is reported with its line, whatever is skipped" with scenarios {
-  stray = """
-    step dryer: The dryer blows
-    break toy: I can cuddle my toy
-    instead towel: A towel pats it dry
-    """
-  circular = """
-    step hello: I say hello
-    step cape, needs change: I wear a cape
-    instead shirt, picture smile: I wear my old shirt
-    step change, picture smile, needs shirt: I put on a clean shirt
-    """
-  scenarios.run(main, autostart: false, files: [("stray", stray), ("circular", circular)], () => {
-    skip = each("", " --skip cape", " --skip towel")
-    expect run_command("draw stray -o out{skip}")
-      == refused(`line 3: "instead" goes straight after a step, or after another "instead"`)
-    expect run_command("draw circular -o out{skip}") == refused("line 2: {needs_stand_in}")
-    expect read_file("out/page-1.svg") is none
-  })
-}
-
-const choosy_salon = """
-  step chair: I sit in the big chair
-  choice
-    step wash: Warm water on my hair
-    instead shampoo: Dry shampoo is combed in
-    step towel: A towel pats it dry
-    break toy: I can cuddle my toy
-  or
-    step spray: A little spray of water
-  end
-  choice essential
-    step scissors: Scissors go snip
-  or
-    step ears, picture headphones: I put on ear defenders
-    choice
-      step clippers: Clippers buzz
-    or
-      step trimmer, picture clippers: A small trimmer hums
-    end
-  end
-  step pat, picture towel: A soft towel dries my hair
-  """
-
-fn choices_saved() -> Int {
-  Seen(page(1)).things.count(thing => thing.words == "I choose")
-}
-
-// The result of a run that ends by reporting `names` as unpicked.
-fn passed_over(names: [Text], before: Str = "") -> CommandResult {
-  lines = names.map(name => "Left out {name}, which is in an option that wasn't picked.\n")
-  CommandResult { stdout: "{before}{lines.join("")}Saved 1 page.\n" }
-}
+// Picks
 
 test "draw saves just the picked options, and says what was in the others" with scenarios {
   scenarios.run(main, autostart: false, files: [("in", choosy_salon)], () => {
@@ -362,47 +281,54 @@ test "after a bad pick, there's no report and the folder is as it was" with scen
   })
 }
 
-// The file gets this error whatever is skipped or picked, and an earlier run's page is left alone.
-fn expect_refused(file: Str, message: Str) {
-  write_file("earlier", salon)
-  expect run_command("draw earlier -o out").exit_code == 0
-  earlier = page(1)
+// Made-up visits
 
-  write_file("in", file)
-  for options in ["", " --skip wash", " --skip brush", " --pick scissors"] {
-    expect run_command("draw in -o out{options}") == refused(message)
-    expect page(1) == earlier
-  }
-}
-
-fn words_saved() -> List<Text> { seen.cards(saved_pages()).map(card => card.words) }
-fn title_saved() -> List<Text> { Seen(page(1)).title.map(label => label.text) }
-
-test "a need or an essential after the colon is refused" with scenarios {
-  towel = "step wash: Warm water\nstep towel: A towel pats it dry, needs wash\n"
-  cut = """
-    step chair: I sit down
-    step comb: My hair is combed
-    step scissors: Snip, snip, Essential, needs comb # the cut
-    """
-  scenarios.run(main, autostart: false, () => {
-    expect_refused(towel, `line 2: "needs" goes before the colon`)
-    expect_refused(cut, `line 3: "essential" goes before the colon`)
+test "the saved files lead through a made-up visit, page after page" (seed: u32) with scenarios {
+  made = made_up.visit(seed)
+  scenarios.run(main, autostart: false, files: [("in", made.file)], () => {
+    exit_code = run_command("draw in -o out --across 1").exit_code
+    saved = saved_pages()
+    if made.model.moves() is some(moves) {
+      expect exit_code == 0 and seen.follow(saved) == moves
+      for number in 1..=saved.size {
+        expect page(number).contains(">Page {number} of {saved.size}<")
+      }
+    } else {
+      expect exit_code == 1 and saved.is_empty()
+    }
   })
 }
 
-test "words that only resemble a detail are drawn" with scenarios {
-  file = """
-    step wash: My hair is wet, needs drying
-    step gel: Lavender, essential oil
-    step mirror: Look, picture time
-    """
-  scenarios.run(main, autostart: false, files: [("in", file)], () => {
-    expect run_command("draw in -o out") == CommandResult { stdout: "Saved 1 page.\n" }
-    expect words_saved()
-      == ["My hair is wet, needs drying", "Lavender, essential oil", "Look, picture time"]
+test "a tangled visit gets the model's report, or its error" (seed: u32) with scenarios {
+  made = made_up.tangled_visit(seed)
+  scenarios.run(main, autostart: false, files: [("in", made.file)], () => {
+    ran = run_command("draw in -o out")
+    if made.model.mistaken_line() is some(line_number) {
+      expect ran == refused("line {line_number}: {needs_stand_in}")
+    } else if made.model.refusal() is some(message) {
+      expect ran == refused(message)
+    } else {
+      expect ran.exit_code == 0 and lines_about_stops(ran) == made.model.report().join("\n")
+    }
+
+    expect page(1).is_empty() == (ran.exit_code != 0)
   })
 }
+
+test "made-up picks get the model's path and report, or its error" (seed: u32) with scenarios {
+  made = made_up.visit_with_picks(seed)
+  scenarios.run(main, autostart: false, files: [("in", made.file)], () => {
+    ran = run_command("draw in -o out {made.options}")
+    if made.model.refusal() is some(message) {
+      expect ran == refused(message) and saved_pages().is_empty()
+    } else {
+      expect ran.exit_code == 0 and lines_about_stops(ran) == made.model.report().join("\n")
+      expect made.model.moves() == seen.follow(saved_pages())
+    }
+  })
+}
+
+// Notes and comments
 
 test "staff's notes stay off the pages" with scenarios {
   file = """
@@ -442,18 +368,6 @@ test "--title has no notes" with scenarios {
   })
 }
 
-test "a stand-in for a commented-out step is refused" with scenarios {
-  file = """
-    step brush: A soft brush tidies my neck
-    #step dryer, essential: The dryer blows warm air
-    instead pat, picture towel: A soft towel dries my hair
-    step home: We go home
-    """
-  scenarios.run(main, autostart: false, () => {
-    expect_refused(file, `line 3: the step above this "instead" is commented out`)
-  })
-}
-
 test "other comments may come between a step and its stand-in" with scenarios {
   file = """
     # step brush: A soft brush tidies my neck
@@ -471,14 +385,115 @@ test "other comments may come between a step and its stand-in" with scenarios {
   })
 }
 
-fn lines_saved() -> List<Text> {
-  seen.cards(saved_pages()).map(card => card.labels.map(label => label.text).join(" / "))
+test "a stand-in for a commented-out step is refused" with scenarios {
+  file = """
+    step brush: A soft brush tidies my neck
+    #step dryer, essential: The dryer blows warm air
+    instead pat, picture towel: A soft towel dries my hair
+    step home: We go home
+    """
+  scenarios.run(main, autostart: false, () => {
+    expect_refused(file, `line 3: the step above this "instead" is commented out`)
+  })
 }
 
-const hyphenated = """
-  step headphones: I wear noise-cancelling headphones
-  step door: A sensory-friendly salon
-  """
+// Mistakes
+
+test "a mistake is reported, and nothing is saved" with scenarios {
+  scenarios.run(main, autostart: false, files: [("in", salon), ("bad", "\nstep cape")], () => {
+    expect run_command("draw bad -o out") == CommandResult {
+      exit_code: 1,
+      stderr: "haircut-path: line 2: some words are missing, as in \"step cape: I put on the cape\"\n",
+    }
+
+    expect run_command("draw in -o out --skip wsh") == CommandResult {
+      exit_code: 1,
+      stderr: "haircut-path: can't skip \"wsh\", since nothing in the visit has that name or picture\n",
+    }
+
+    expect run_command("draw missing -o out").exit_code == 2
+    expect run_command("draw in -o out --across 0").exit_code == 2
+    expect read_file("out/page-1.svg") is none
+  })
+}
+
+test "a refusal leaves an earlier run's pages as they were" with scenarios {
+  scenarios.run(main, autostart: false, files: [("in", salon), ("bad", "step cape")], () => {
+    expect run_command("draw in -o out --across 100").exit_code == 0
+    earlier = page(1)
+    expect run_command("draw bad -o out").exit_code == 1
+    expect run_command("draw in -o out --skip wsh").exit_code == 1
+    expect run_command("draw in -o out --skip cape --skip wash --skip home").exit_code == 1
+    expect run_command("draw in -o out --across 101").exit_code == 2
+    expect page(1) == earlier and earlier.contains("Cape on")
+  })
+}
+
+test "a mistake in a stand-in is reported with its line, whatever is skipped" with scenarios {
+  stray = """
+    step dryer: The dryer blows
+    break toy: I can cuddle my toy
+    instead towel: A towel pats it dry
+    """
+  circular = """
+    step hello: I say hello
+    step cape, needs change: I wear a cape
+    instead shirt, picture smile: I wear my old shirt
+    step change, picture smile, needs shirt: I put on a clean shirt
+    """
+  scenarios.run(main, autostart: false, files: [("stray", stray), ("circular", circular)], () => {
+    skip = each("", " --skip cape", " --skip towel")
+    expect run_command("draw stray -o out{skip}")
+      == refused(`line 3: "instead" goes straight after a step, or after another "instead"`)
+    expect run_command("draw circular -o out{skip}") == refused("line 2: {needs_stand_in}")
+    expect read_file("out/page-1.svg") is none
+  })
+}
+
+test "a need or an essential after the colon is refused" with scenarios {
+  towel = "step wash: Warm water\nstep towel: A towel pats it dry, needs wash\n"
+  cut = """
+    step chair: I sit down
+    step comb: My hair is combed
+    step scissors: Snip, snip, Essential, needs comb # the cut
+    """
+  scenarios.run(main, autostart: false, () => {
+    expect_refused(towel, `line 2: "needs" goes before the colon`)
+    expect_refused(cut, `line 3: "essential" goes before the colon`)
+  })
+}
+
+test "words that only resemble a detail are drawn" with scenarios {
+  file = """
+    step wash: My hair is wet, needs drying
+    step gel: Lavender, essential oil
+    step mirror: Look, picture time
+    """
+  scenarios.run(main, autostart: false, files: [("in", file)], () => {
+    expect run_command("draw in -o out") == CommandResult { stdout: "Saved 1 page.\n" }
+    expect words_saved()
+      == ["My hair is wet, needs drying", "Lavender, essential oil", "Look, picture time"]
+  })
+}
+
+// Pages and their words
+
+test "the title, the paper and the length of a row can be chosen" with scenarios {
+  scenarios.run(main, autostart: false, files: [("in", salon)], () => {
+    expect run_command("draw in -o out --title Ola --paper letter --across 1").exit_code == 0
+    expect page(1).contains(">Ola</text>") and not page(1).contains("Sam")
+    expect page(1).contains("width=\"215.9mm\" height=\"279.4mm\"")
+    expect page(1).contains("Page 1 of 2")
+  })
+}
+
+test "staff are told when the pages had to shrink" with scenarios {
+  scenarios.run(main, autostart: false, () => {
+    write_file("in", "choice\nstep toy: a\nor\nstep book: b\nend")
+    expect run_command("draw in -o out --across 1").stdout
+      == "Drawn at 78% of the usual size, to fit the largest part on a page.\nSaved 1 page.\n"
+  })
+}
 
 test "a long word is broken after its hyphen" with scenarios {
   scenarios.run(main, autostart: false, files: [("in", hyphenated)], () => {
@@ -509,11 +524,7 @@ test "a pasted word that fits isn't broken by its soft hyphens" with scenarios {
   })
 }
 
-test "the help shows --pick" with scenarios {
-  scenarios.run(main, autostart: false, () => {
-    expect run_command("draw --help").stdout.contains("--pick NAME")
-  })
-}
+// The folder
 
 test "staff are told when the pages can't be saved" with scenarios {
   scenarios.run(main, autostart: false, files: [("in", salon), ("out/page-1.svg", "mine")], () => {
@@ -529,6 +540,14 @@ test "staff are told when the pages can't be saved" with scenarios {
 test "two runs that save to one folder don't mix their pages" with scenarios {
   scenarios.run(main, autostart: false, files: [("in", salon)], () => {
     check_concurrent("draw in -o out --across 1", "draw in -o out --skip wash")
+  })
+}
+
+// Help and pictures
+
+test "the help shows --pick" with scenarios {
+  scenarios.run(main, autostart: false, () => {
+    expect run_command("draw --help").stdout.contains("--pick NAME")
   })
 }
 
