@@ -58,6 +58,8 @@ const hyphenated = """
   step door: A sensory-friendly salon
   """
 
+const missing_words = `some words are missing, as in "step cape: I put on the cape"`
+
 const needs_stand_in =
   "a stand-in, or a step that has one, can't need a stand-in, even through other steps"
 
@@ -99,16 +101,26 @@ fn refused(message: Str) -> CommandResult {
   CommandResult { exit_code: 1, stderr: "haircut-path: {message}\n" }
 }
 
-// The file gets this error whatever is skipped or picked, and an earlier run's page is left alone.
-fn expect_refused(file: Str, message: Str) {
-  write_file("earlier", salon)
+// Draws `file` in an empty folder, and then in one that has an earlier run's page. The two runs
+// must end alike, and leave their folders as they were.
+fn draw_in_vain(file: Str, options: Str) -> CommandResult {
+  write_file("earlier", "step cape: An earlier visit")
   expect run_command("draw earlier -o out").exit_code == 0
   earlier = page(1)
 
   write_file("in", file)
-  for options in ["", " --skip wash", " --skip brush", " --pick scissors"] {
-    expect run_command("draw in -o out{options}") == refused(message)
-    expect page(1) == earlier
+  ran = run_command("draw in -o empty {options}")
+  expect read_file("empty/page-1.svg") is none
+  expect run_command("draw in -o out {options}") == ran
+  expect page(1) == earlier and words_saved() == ["An earlier visit"]
+  ran
+}
+
+// A mistake in the file is reported whatever is skipped or picked.
+fn expect_file_refused(file: Str, message: Str) {
+  skips = ["wash", "brush", "cape", "towel"].map(name => "--skip {name}")
+  for options in skips + ["--pick scissors", ""] {
+    expect draw_in_vain(file, options) == refused(message)
   }
 }
 
@@ -219,14 +231,11 @@ test "a stand-in in an option is passed over if it needs a later step that's ski
 }
 
 test "if an essential is lost, there's no report and the folder is as it was" with scenarios {
-  scenarios.run(main, autostart: false, files: [("in", gentle_salon)], () => {
-    expect run_command("draw in -o out").exit_code == 0
-    earlier = page(1)
-    expect run_command("draw in -o out --skip dryer --skip towel --skip wait")
+  scenarios.run(main, autostart: false, () => {
+    expect draw_in_vain(gentle_salon, "--skip dryer --skip towel --skip wait")
       == refused("line 8: nothing is left of this essential step")
-    expect run_command("draw in -o out --skip scissors --skip clippers")
+    expect draw_in_vain(gentle_salon, "--skip scissors --skip clippers")
       == refused("line 3: nothing is left of this essential choice")
-    expect page(1) == earlier
   })
 }
 
@@ -264,20 +273,16 @@ test "picks can be used along with skips" with scenarios {
 }
 
 test "after a bad pick, there's no report and the folder is as it was" with scenarios {
-  scenarios.run(main, autostart: false, files: [("in", choosy_salon), ("bad", "or")], () => {
-    expect run_command("draw in -o out").exit_code == 0
-    earlier = page(1)
-    expect run_command("draw in -o out --pick chair")
+  scenarios.run(main, autostart: false, () => {
+    expect draw_in_vain(choosy_salon, "--pick chair")
       == refused(`can't pick "chair", since no step inside a choice has that name`)
-    expect run_command("draw in -o out --pick spray --pick shampoo")
+    expect draw_in_vain(choosy_salon, "--pick spray --pick shampoo")
       == refused(`can't pick "shampoo", since no step inside a choice has that name`)
-    expect run_command("draw in -o out --pick scissors --pick trimmer")
+    expect draw_in_vain(choosy_salon, "--pick scissors --pick trimmer")
       == refused(`can't pick both "scissors" and "trimmer"`)
-    expect run_command("draw in -o out --pick chair --skip wsh")
+    expect draw_in_vain(choosy_salon, "--pick chair --skip wsh")
       == refused(`can't skip "wsh", since nothing in the visit has that name or picture`)
-    expect run_command("draw bad -o out --pick chair")
-      == refused(`line 1: "or" isn't inside a choice`)
-    expect page(1) == earlier
+    expect draw_in_vain("or", "--pick chair") == refused(`line 1: "or" isn't inside a choice`)
   })
 }
 
@@ -353,12 +358,8 @@ test "staff's notes stay off the pages" with scenarios {
 }
 
 test "a note is no substitute for a card's words" with scenarios {
-  scenarios.run(main, autostart: false, () => {
-    expect_refused(
-      "step chair: I sit down\nstep wash: # still to be worded\n",
-      `line 2: some words are missing, as in "step cape: I put on the cape"`,
-    )
-  })
+  file = "step chair: I sit down\nstep wash: # still to be worded\n"
+  scenarios.run(main, autostart: false, () => expect_file_refused(file, "line 2: {missing_words}"))
 }
 
 test "--title has no notes" with scenarios {
@@ -393,39 +394,29 @@ test "a stand-in for a commented-out step is refused" with scenarios {
     step home: We go home
     """
   scenarios.run(main, autostart: false, () => {
-    expect_refused(file, `line 3: the step above this "instead" is commented out`)
+    expect_file_refused(file, `line 3: the step above this "instead" is commented out`)
   })
 }
 
 // Mistakes
 
 test "a mistake is reported, and nothing is saved" with scenarios {
-  scenarios.run(main, autostart: false, files: [("in", salon), ("bad", "\nstep cape")], () => {
-    expect run_command("draw bad -o out") == CommandResult {
-      exit_code: 1,
-      stderr: "haircut-path: line 2: some words are missing, as in \"step cape: I put on the cape\"\n",
-    }
-
-    expect run_command("draw in -o out --skip wsh") == CommandResult {
-      exit_code: 1,
-      stderr: "haircut-path: can't skip \"wsh\", since nothing in the visit has that name or picture\n",
-    }
-
-    expect run_command("draw missing -o out").exit_code == 2
-    expect run_command("draw in -o out --across 0").exit_code == 2
-    expect read_file("out/page-1.svg") is none
+  scenarios.run(main, autostart: false, () => {
+    expect_file_refused("step cape", "line 1: {missing_words}")
+    expect_file_refused("\nstep cape", "line 2: {missing_words}")
+    expect draw_in_vain(salon, "--skip wsh")
+      == refused(`can't skip "wsh", since nothing in the visit has that name or picture`)
+    expect draw_in_vain(salon, "--skip cape --skip wash --skip home")
+      == refused("there are no steps to show")
   })
 }
 
-test "a refusal leaves an earlier run's pages as they were" with scenarios {
-  scenarios.run(main, autostart: false, files: [("in", salon), ("bad", "step cape")], () => {
+test "a missing file or a wrong option exits with 2, and nothing is saved" with scenarios {
+  scenarios.run(main, autostart: false, files: [("in", salon)], () => {
+    expect run_command("draw missing -o out").exit_code == 2 and saved_pages().is_empty()
     expect run_command("draw in -o out --across 100").exit_code == 0
-    earlier = page(1)
-    expect run_command("draw bad -o out").exit_code == 1
-    expect run_command("draw in -o out --skip wsh").exit_code == 1
-    expect run_command("draw in -o out --skip cape --skip wash --skip home").exit_code == 1
-    expect run_command("draw in -o out --across 101").exit_code == 2
-    expect page(1) == earlier and earlier.contains("Cape on")
+    expect draw_in_vain(salon, "--across 101").exit_code == 2
+    expect draw_in_vain(salon, "--across 0").exit_code == 2
   })
 }
 
@@ -441,12 +432,12 @@ test "a mistake in a stand-in is reported with its line, whatever is skipped" wi
     instead shirt, picture smile: I wear my old shirt
     step change, picture smile, needs shirt: I put on a clean shirt
     """
-  scenarios.run(main, autostart: false, files: [("stray", stray), ("circular", circular)], () => {
-    skip = each("", " --skip cape", " --skip towel")
-    expect run_command("draw stray -o out{skip}")
-      == refused(`line 3: "instead" goes straight after a step, or after another "instead"`)
-    expect run_command("draw circular -o out{skip}") == refused("line 2: {needs_stand_in}")
-    expect read_file("out/page-1.svg") is none
+  scenarios.run(main, autostart: false, () => {
+    expect_file_refused(
+      stray,
+      `line 3: "instead" goes straight after a step, or after another "instead"`,
+    )
+    expect_file_refused(circular, "line 2: {needs_stand_in}")
   })
 }
 
@@ -458,8 +449,8 @@ test "a need or an essential after the colon is refused" with scenarios {
     step scissors: Snip, snip, Essential, needs comb # the cut
     """
   scenarios.run(main, autostart: false, () => {
-    expect_refused(towel, `line 2: "needs" goes before the colon`)
-    expect_refused(cut, `line 3: "essential" goes before the colon`)
+    expect_file_refused(towel, `line 2: "needs" goes before the colon`)
+    expect_file_refused(cut, `line 3: "essential" goes before the colon`)
   })
 }
 
