@@ -1,6 +1,6 @@
 // These tests run the real main on a simulated machine.
 import server/scenarios { CommandResult, check_concurrent, read_file, run_command, write_file }
-import ./made_up
+import ./made_up { MadeUp }
 import ./seen { Seen }
 
 const salon = """
@@ -63,6 +63,11 @@ const missing_words = `some words are missing, as in "step cape: I put on the ca
 const needs_stand_in =
   "a stand-in, or a step that has one, can't need a stand-in, even through other steps"
 
+// Runs `scene` on a machine that has the visit in a file called "in".
+fn with_visit(file: Str, scene: fn()) {
+  scenarios.run(main, autostart: false, files: [("in", file)], scene)
+}
+
 fn page(number: Int) -> Text { read_file("out/page-{number}.svg") else "" }
 
 fn saved_pages() -> List<Seen> {
@@ -85,10 +90,6 @@ fn lines_saved() -> List<Text> {
 
 fn choices_saved() -> Int {
   Seen(page(1)).things.count(thing => thing.words == "I choose")
-}
-
-fn lines_about_stops(ran: CommandResult) -> Text {
-  ran.stdout.lines().filter(line => line.cut(' ').0 is not "Drawn" | "Saved").join("\n")
 }
 
 // The result of a run that ends by reporting `names` as unpicked.
@@ -124,10 +125,30 @@ fn expect_file_refused(file: Str, message: Str) {
   }
 }
 
+// The run gives the model's error and saves nothing, or else its report and its path.
+fn expect_as_modeled(made: MadeUp, options: Str = "") {
+  with_visit(made.file, () => {
+    ran = run_command("draw in -o out {options} {made.options}")
+    saved = saved_pages()
+    if made.model.mistaken_line() is some(line_number) {
+      expect ran == refused("line {line_number}: {needs_stand_in}") and saved.is_empty()
+    } else if made.model.refusal() is some(message) {
+      expect ran == refused(message) and saved.is_empty()
+    } else {
+      about_stops = ran.stdout.lines().filter(line => line.cut(' ').0 is not "Drawn" | "Saved")
+      expect ran.exit_code == 0 and about_stops.join("\n") == made.model.report().join("\n")
+      expect made.model.moves() == seen.follow(saved)
+      for number in 1..=saved.size {
+        expect page(number).contains(">Page {number} of {saved.size}<")
+      }
+    }
+  })
+}
+
 // Skips
 
 test "draw saves the pages, and says what it left out" with scenarios {
-  scenarios.run(main, autostart: false, files: [("in", salon)], () => {
+  with_visit(salon, () => {
     expect run_command("draw in -o out --skip WASH") == CommandResult {
       stdout: """
         Left out wash, which is skipped.
@@ -140,23 +161,23 @@ test "draw saves the pages, and says what it left out" with scenarios {
 
     expect page(1).contains("Cape on") and page(1).contains("Home time")
     expect ["wash", "towel", "dryer"].all(word => not page(1).lower_ascii().contains(word))
-    expect seen.cards([Seen(page(1))]).map(card => card.symbols[0].name) == ["cape", "home"]
+    expect pictures_saved() == "cape home"
     expect page(1).contains("&lt;first&gt; cut &amp; dry")
   })
 }
 
 test "a skip is obeyed if the line before it ends in a lone CR" with scenarios {
   file = "step comb: Comb\nstep clippers: Buzz\n# For Sam\rskip clippers\n"
-  scenarios.run(main, autostart: false, files: [("in", file)], () => {
+  with_visit(file, () => {
     expect run_command("draw in -o out").exit_code == 0
-    expect seen.cards([Seen(page(1))]).map(card => card.words) == ["Comb"]
+    expect words_saved() == ["Comb"]
   })
 }
 
 // Stand-ins and essentials
 
 test "draw saves stand-ins, and says which it tried" with scenarios {
-  scenarios.run(main, autostart: false, files: [("in", gentle_salon)], () => {
+  with_visit(gentle_salon, () => {
     expect run_command("draw in -o out --skip towel") == CommandResult {
       stdout: """
         Left out change, which needs shirt.
@@ -213,7 +234,7 @@ test "a stand-in in an option is passed over if it needs a later step that's ski
     step comb: My hair is combed
     skip chair comb
     """
-  scenarios.run(main, autostart: false, files: [("in", file)], () => {
+  with_visit(file, () => {
     expect run_command("draw in -o out") == CommandResult {
       stdout: """
         Left out chair, which is skipped.
@@ -242,7 +263,7 @@ test "if an essential is lost, there's no report and the folder is as it was" wi
 // Picks
 
 test "draw saves just the picked options, and says what was in the others" with scenarios {
-  scenarios.run(main, autostart: false, files: [("in", choosy_salon)], () => {
+  with_visit(choosy_salon, () => {
     expect run_command("draw in -o out --pick spray --pick scissors")
       == passed_over(["wash", "towel", "toy", "ears", "clippers", "trimmer"])
     expect pictures_saved() == "chair spray scissors towel" and choices_saved() == 0
@@ -259,7 +280,7 @@ test "draw saves just the picked options, and says what was in the others" with 
 }
 
 test "picks can be used along with skips" with scenarios {
-  scenarios.run(main, autostart: false, files: [("in", choosy_salon)], () => {
+  with_visit(choosy_salon, () => {
     before = "Left out wash, which is skipped.\nDrew shampoo in place of wash.\n"
     expect run_command("draw in -o out --pick towel --pick ears --skip wash")
       == passed_over(["spray", "scissors"], before)
@@ -289,48 +310,15 @@ test "after a bad pick, there's no report and the folder is as it was" with scen
 // Made-up visits
 
 test "the saved files lead through a made-up visit, page after page" (seed: u32) with scenarios {
-  made = made_up.visit(seed)
-  scenarios.run(main, autostart: false, files: [("in", made.file)], () => {
-    exit_code = run_command("draw in -o out --across 1").exit_code
-    saved = saved_pages()
-    if made.model.moves() is some(moves) {
-      expect exit_code == 0 and seen.follow(saved) == moves
-      for number in 1..=saved.size {
-        expect page(number).contains(">Page {number} of {saved.size}<")
-      }
-    } else {
-      expect exit_code == 1 and saved.is_empty()
-    }
-  })
+  expect_as_modeled(made_up.visit(seed), "--across 1")
 }
 
 test "a tangled visit gets the model's report, or its error" (seed: u32) with scenarios {
-  made = made_up.tangled_visit(seed)
-  scenarios.run(main, autostart: false, files: [("in", made.file)], () => {
-    ran = run_command("draw in -o out")
-    if made.model.mistaken_line() is some(line_number) {
-      expect ran == refused("line {line_number}: {needs_stand_in}")
-    } else if made.model.refusal() is some(message) {
-      expect ran == refused(message)
-    } else {
-      expect ran.exit_code == 0 and lines_about_stops(ran) == made.model.report().join("\n")
-    }
-
-    expect page(1).is_empty() == (ran.exit_code != 0)
-  })
+  expect_as_modeled(made_up.tangled_visit(seed))
 }
 
 test "made-up picks get the model's path and report, or its error" (seed: u32) with scenarios {
-  made = made_up.visit_with_picks(seed)
-  scenarios.run(main, autostart: false, files: [("in", made.file)], () => {
-    ran = run_command("draw in -o out {made.options}")
-    if made.model.refusal() is some(message) {
-      expect ran == refused(message) and saved_pages().is_empty()
-    } else {
-      expect ran.exit_code == 0 and lines_about_stops(ran) == made.model.report().join("\n")
-      expect made.model.moves() == seen.follow(saved_pages())
-    }
-  })
+  expect_as_modeled(made_up.visit_with_picks(seed))
 }
 
 // Notes and comments
@@ -348,7 +336,7 @@ test "staff's notes stay off the pages" with scenarios {
     step comb: A #2 guard # not a #1
     skip clippers # too loud
     """
-  scenarios.run(main, autostart: false, files: [("in", file)], () => {
+  with_visit(file, () => {
     expect run_command("draw in -o out")
       == CommandResult { stdout: "Left out clippers, which is skipped.\nSaved 1 page.\n" }
     expect title_saved() == ["Sam's haircut"]
@@ -363,7 +351,7 @@ test "a note is no substitute for a card's words" with scenarios {
 }
 
 test "--title has no notes" with scenarios {
-  scenarios.run(main, autostart: false, files: [("in", salon)], () => {
+  with_visit(salon, () => {
     expect run_command("draw in -o out --title 'Sam # is #brave'").exit_code == 0
     expect title_saved() == ["Sam # is #brave"]
   })
@@ -377,7 +365,7 @@ test "other comments may come between a step and its stand-in" with scenarios {
     # instead pat, picture towel: A soft towel dries my hair
     instead air, picture wait: My hair dries by itself
     """
-  scenarios.run(main, autostart: false, files: [("in", file)], () => {
+  with_visit(file, () => {
     expect run_command("draw in -o out --skip dryer") == CommandResult {
       stdout: "Left out dryer, which is skipped.\nDrew air in place of dryer.\nSaved 1 page.\n",
     }
@@ -412,7 +400,7 @@ test "a mistake is reported, and nothing is saved" with scenarios {
 }
 
 test "a missing file or a wrong option exits with 2, and nothing is saved" with scenarios {
-  scenarios.run(main, autostart: false, files: [("in", salon)], () => {
+  with_visit(salon, () => {
     expect run_command("draw missing -o out").exit_code == 2 and saved_pages().is_empty()
     expect run_command("draw in -o out --across 100").exit_code == 0
     expect draw_in_vain(salon, "--across 101").exit_code == 2
@@ -460,7 +448,7 @@ test "words that only resemble a detail are drawn" with scenarios {
     step gel: Lavender, essential oil
     step mirror: Look, picture time
     """
-  scenarios.run(main, autostart: false, files: [("in", file)], () => {
+  with_visit(file, () => {
     expect run_command("draw in -o out") == CommandResult { stdout: "Saved 1 page.\n" }
     expect words_saved()
       == ["My hair is wet, needs drying", "Lavender, essential oil", "Look, picture time"]
@@ -470,7 +458,7 @@ test "words that only resemble a detail are drawn" with scenarios {
 // Pages and their words
 
 test "the title, the paper and the length of a row can be chosen" with scenarios {
-  scenarios.run(main, autostart: false, files: [("in", salon)], () => {
+  with_visit(salon, () => {
     expect run_command("draw in -o out --title Ola --paper letter --across 1").exit_code == 0
     expect page(1).contains(">Ola</text>") and not page(1).contains("Sam")
     expect page(1).contains("width=\"215.9mm\" height=\"279.4mm\"")
@@ -487,7 +475,7 @@ test "staff are told when the pages had to shrink" with scenarios {
 }
 
 test "a long word is broken after its hyphen" with scenarios {
-  scenarios.run(main, autostart: false, files: [("in", hyphenated)], () => {
+  with_visit(hyphenated, () => {
     expect run_command("draw in -o out") == CommandResult { stdout: "Saved 1 page.\n" }
     expect lines_saved()
       == ["I wear noise- / cancelling / headphones", "A sensory- / friendly salon"]
@@ -502,7 +490,7 @@ test "a long word is broken after its hyphen" with scenarios {
 test "a pasted word that fits isn't broken by its soft hyphens" with scenarios {
   pasted = "My ap\u{ad}point\u{ad}ment"
   file = "{hyphenated}\nstep wait: {pasted}\n"
-  scenarios.run(main, autostart: false, files: [("in", file)], () => {
+  with_visit(file, () => {
     expect run_command("draw in -o out") == CommandResult { stdout: "Saved 1 page.\n" }
     expect lines_saved() == [
       "I wear noise- / cancelling / headphones",
@@ -529,7 +517,7 @@ test "staff are told when the pages can't be saved" with scenarios {
 }
 
 test "two runs that save to one folder don't mix their pages" with scenarios {
-  scenarios.run(main, autostart: false, files: [("in", salon)], () => {
+  with_visit(salon, () => {
     check_concurrent("draw in -o out --across 1", "draw in -o out --skip wash")
   })
 }
