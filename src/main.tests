@@ -60,6 +60,8 @@ const hyphenated = """
 
 const missing_words = `some words are missing, as in "step cape: I put on the cape"`
 
+const stray_stand_in = `"instead" goes straight after a step, or after another "instead"`
+
 const needs_stand_in =
   "a stand-in, or a step that has one, can't need a stand-in, even through other steps"
 
@@ -78,6 +80,7 @@ fn saved_pages() -> List<Seen> {
 
 fn title_saved() -> List<Text> { Seen(page(1)).title.map(label => label.text) }
 
+// These are the pictures on the first page.
 fn pictures_saved() -> Text {
   seen.cards([Seen(page(1))]).map(card => card.symbols[0].name).join(" ")
 }
@@ -163,6 +166,35 @@ test "draw saves the pages, and says what it left out" with scenarios {
     expect ["wash", "towel", "dryer"].all(word => not page(1).lower_ascii().contains(word))
     expect pictures_saved() == "cape home"
     expect page(1).contains("&lt;first&gt; cut &amp; dry")
+  })
+}
+
+test "a skipped picture can empty an option, which takes its break and the choice" with scenarios {
+  file = """
+    step cape: I wear a cape
+    choice
+      step scissors: Scissors go snip
+    or
+      step trimmer, picture clippers: A small trimmer hums
+      break toy: I can cuddle my toy
+    end
+    step brush, needs trimmer cape: A brush tidies my cape
+    step home: We go home
+    skip Clippers, cape
+    """
+  with_visit(file, () => {
+    expect run_command("draw in -o out") == CommandResult {
+      stdout: """
+        Left out cape, which is skipped.
+        Left out trimmer, which shows the skipped picture clippers.
+        Left out toy, which is in an option that has no step left.
+        Left out brush, which needs trimmer and cape.
+        Saved 1 page.
+
+        """,
+    }
+
+    expect words_saved() == ["Scissors go snip", "We go home"] and choices_saved() == 0
   })
 }
 
@@ -374,6 +406,19 @@ test "other comments may come between a step and its stand-in" with scenarios {
   })
 }
 
+test "a colon in a note makes no commented-out step, and a soft hyphen hides no note"
+    with scenarios {
+  file = "\u{feff}step dryer: The dryer blows\r\n# Step down # Mum says: slowly\r\n"
+    + "instead towel: A towel pats it dry \u{ad}# ask first, essential\rskip dryer\r\n"
+  with_visit(file, () => {
+    expect run_command("draw in -o out") == CommandResult {
+      stdout: "Left out dryer, which is skipped.\nDrew towel in place of dryer.\nSaved 1 page.\n",
+    }
+
+    expect words_saved() == ["A towel pats it dry"]
+  })
+}
+
 test "a stand-in for a commented-out step is refused" with scenarios {
   file = """
     step brush: A soft brush tidies my neck
@@ -383,6 +428,9 @@ test "a stand-in for a commented-out step is refused" with scenarios {
     """
   scenarios.run(main, autostart: false, () => {
     expect_file_refused(file, `line 3: the step above this "instead" is commented out`)
+
+    with_no_step = "# step dryer: The dryer blows\ninstead towel: A towel pats it dry\n"
+    expect_file_refused(with_no_step, "line 2: {stray_stand_in}")
   })
 }
 
@@ -396,6 +444,24 @@ test "a mistake is reported, and nothing is saved" with scenarios {
       == refused(`can't skip "wsh", since nothing in the visit has that name or picture`)
     expect draw_in_vain(salon, "--skip cape --skip wash --skip home")
       == refused("there are no steps to show")
+  })
+}
+
+test "an unknown skip is reported in lower case, ahead of a bad pick and a lost essential"
+    with scenarios {
+  file = "step scissors, essential: Scissors go snip\nstep home: We go home\n"
+  scenarios.run(main, autostart: false, () => {
+    expect draw_in_vain(file, "--pick home --skip scissors --skip Clipers")
+      == refused(`can't skip "clipers", since nothing in the visit has that name or picture`)
+  })
+}
+
+test "a soft hyphen in a name is refused" with scenarios {
+  scenarios.run(main, autostart: false, () => {
+    expect_file_refused(
+      "step home: We go home\nstep ca\u{ad}pe: I wear a cape\n",
+      "line 2: a name is one word of letters, digits, - and _, and not \"ca\u{ad}pe\"",
+    )
   })
 }
 
@@ -421,10 +487,7 @@ test "a mistake in a stand-in is reported with its line, whatever is skipped" wi
     step change, picture smile, needs shirt: I put on a clean shirt
     """
   scenarios.run(main, autostart: false, () => {
-    expect_file_refused(
-      stray,
-      `line 3: "instead" goes straight after a step, or after another "instead"`,
-    )
+    expect_file_refused(stray, "line 3: {stray_stand_in}")
     expect_file_refused(circular, "line 2: {needs_stand_in}")
   })
 }
@@ -471,6 +534,25 @@ test "staff are told when the pages had to shrink" with scenarios {
     write_file("in", "choice\nstep toy: a\nor\nstep book: b\nend")
     expect run_command("draw in -o out --across 1").stdout
       == "Drawn at 78% of the usual size, to fit the largest part on a page.\nSaved 1 page.\n"
+  })
+}
+
+test "pages that shrank hold all that fits" with scenarios {
+  file = """
+    choice
+      step scissors: Scissors go snip
+    or
+      step clippers: Clippers buzz
+    end
+    step comb: My hair is combed
+    step mirror: I look at my new hair
+    step home: We go home
+    """
+  with_visit(file, () => {
+    expect run_command("draw in -o out --across 1").stdout
+      == "Drawn at 78% of the usual size, to fit the largest part on a page.\nSaved 2 pages.\n"
+    expect pictures_saved() == "scissors clippers comb mirror" and choices_saved() == 1
+    expect page(2).contains("We go home")
   })
 }
 
