@@ -1,7 +1,14 @@
 #!/bin/sh
-# Runs the built program, $PROGRAM, in an empty folder, on the example that README.md uses.
+# Runs the built program, $PROGRAM, in an empty folder, on the examples that README.md uses.
 set -e
 example="$(dirname "$0")/../examples/haircut.visit"
+short="$(dirname "$0")/../examples/short.visit"
+
+test "$("$PROGRAM" draw "$short" -o first --paper a4 --skip wash)" = "\
+Left out wash, which is skipped.
+Drew spray in place of wash.
+Left out towel, which needs wash.
+Saved 1 page."
 
 "$PROGRAM" pictures > pictures.svg
 grep -q '>scissors</text>' pictures.svg
