@@ -16,6 +16,7 @@ pub fn fold<T: Copy>(items: [T], room: Int, gap: Int, size: fn(T) -> Int) -> Lis
 
   var groups = List<List<T>>(), group = List<T>(), used = 0
   for at, item in items {
+    // The prover finds this one by itself, but it shows a reader why no item is lost.
     invariant identical(groups.flat_map(done => done) + group, items[..at])
     invariant used == group.sum(added => size(added) + gap)
     invariant group.size < 2 or used - gap <= room

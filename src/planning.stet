@@ -4,7 +4,7 @@ part proofs/consequences, proofs/planning
 import system
 import ./essentials { Loss, find_loss, losses_in }
 import ./leaving_out {
-  LeftOut, find_left_out, follows_rules, is_asked, is_closed, is_place_taken, is_ruled_out,
+  LeftOut, find_left_out, follows_rules, is_asked, is_place_taken, is_ruled_out,
 }
 import ./picking { are_good, holds, is_unpicked, passes_over, settles }
 import ./pruning { has_real_choices, has_step_left, is_open, is_pruned, lines_in, lines_left_in }

@@ -76,8 +76,5 @@ pub proof fn plain_visit_is_unchanged(path: [Part], skips: [Text], picks: [Text]
   require skips.is_empty(), picks.is_empty(), not has_stand_in(path), has_real_choices(path)
   claim if plan(path, skips, picks) returns made { lines_in(made.path) == lines_in(path) }
 
-  if plan(path, skips, picks) returns made {
-    prove is_closed(Set<Text>(), stops_in(path), skips, made.left_out.unpicked)
-    pruning.nothing_struck_out(path, made.left_out.all)
-  }
+  if plan(path, skips, picks) returns made { pruning.nothing_struck_out(path, made.left_out.all) }
 }

@@ -15,7 +15,7 @@ pub spec fn is_ruled_out(
 }
 
 // Says whether `names` has each stop that's asked for or unpicked, or that needs one of `names`.
-pub spec fn is_closed(names: Set<Text>, stops: [Stop], skips: [Text], unpicked: Set<Text>) -> Bool {
+spec fn is_closed(names: Set<Text>, stops: [Stop], skips: [Text], unpicked: Set<Text>) -> Bool {
   every stop in stops {
     if is_ruled_out(stop, names, skips, unpicked) { names.has(stop.name) }
   }
